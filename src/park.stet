@@ -1,0 +1,77 @@
+// A park is a small grid of grass and trees.
+import random
+
+pub const width = 7
+pub const height = 5
+const tree_count = 7
+
+type Column = u8 where it < width
+type Row = u8 where it < height
+
+// Columns count from the west, and rows from the north.
+pub data Square { column: Column, row: Row }
+
+pub table Direction | across: Int | down: Int {
+  north             | 0           | -1
+  east              | 1           | 0
+  south             | 0           | 1
+  west              | -1          | 0
+}
+
+pub fn Square.new(column: Int, row: Int) -> Square { Square { column: u8(column), row: u8(row) } }
+
+// Returns the next square in that direction, or none at the fence.
+pub fn Square.toward(self, direction: Direction) -> Square? {
+  column = Int(@column) + direction.across
+  row = Int(@row) + direction.down
+  if 0 <= column < width and 0 <= row < height { Square(column, row) } else { none }
+}
+
+// Counts the steps between two squares, as if there were no trees.
+pub fn Square.distance_to(self, other: Square) -> Int {
+  (Int(@column) - Int(other.column)).abs() + (Int(@row) - Int(other.row)).abs()
+}
+
+pub data Park { trees: [[Bool; width]; height] }
+
+// Plants trees at random. No two share a side, so there are many ways around them. They may still
+// cut off a part of the park.
+pub fn Park.random(edit rng: random.Rng) -> Park {
+  var park = Park { trees: [[false; width]; height] }
+  for _ in 0..tree_count {
+    clearings = park.grass().filter(square => not park.is_beside_tree(square))
+    square = rng.choice(clearings) else panic("each tree rules out at most five squares")
+    park.trees[square.row][square.column] = true
+  }
+
+  park
+}
+
+pub fn Park.is_grass(self, square: Square) -> Bool { not @trees[square.row][square.column] }
+
+pub fn Park.grass(self) -> List<Square> {
+  claim every square: Square { result.has(square) == @is_grass(square) }
+
+  var squares = List<Square>()
+  for row in 0..height {
+    invariant every square: Square {
+      squares.has(square) == (@is_grass(square) and square.row < row)
+    }
+
+    for column in 0..width {
+      invariant every square: Square {
+        squares.has(square)
+          == (@is_grass(square)
+            and (square.row < row or (square.row == row and square.column < column)))
+      }
+
+      if @is_grass(Square(column, row)) { squares.push(Square(column, row)) }
+    }
+  }
+
+  squares
+}
+
+fn Park.is_beside_tree(self, square: Square) -> Bool {
+  Direction.all.any(direction => square.toward(direction) is some(next) and not @is_grass(next))
+}
