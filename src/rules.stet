@@ -1,0 +1,121 @@
+// The rules of the chase: where everyone stands, and who may step where.
+import ./park { Direction, Park, Square }
+
+pub type Side = sulker | friends
+
+pub table Person | side: Side {
+  sulker         | :sulker
+  abe            | :friends
+  bea            | :friends
+}
+
+pub type Move = step(Person, Direction) | wait
+
+pub data Position {
+  sulker: Square,
+  footprint: Square,  // Where the sulker stood one move earlier, and where the cloud goes next.
+  cloud: Square,
+  abe: Square,
+  bea: Square,
+  turn: Side,
+}
+
+pub type Refusal =
+  | already_hugged
+  | wrong_side
+  | sulker_must_step
+  | fence
+  | tree
+  | cloud
+  | other_friend
+
+pub type Outcome = allowed(Position) | refused(Refusal)
+
+pub fn Position.is_hug(self) -> Bool { @sulker == @abe or @sulker == @bea }
+
+pub fn Position.square_of(self, person: Person) -> Square {
+  match person {
+    :sulker => @sulker
+    :abe => @abe
+    :bea => @bea
+  }
+}
+
+// Says whether the position makes sense: everything is on the grass, the sulker's last two steps
+// join up, and each friend has a square.
+pub fn Position.fits(self, park: Park) -> Bool {
+  park.is_grass(@sulker)
+    and park.is_grass(@footprint)
+    and park.is_grass(@cloud)
+    and park.is_grass(@abe)
+    and park.is_grass(@bea)
+    and @sulker.distance_to(@footprint) == 1
+    and @footprint.distance_to(@cloud) == 1
+    and @abe != @bea
+}
+
+pub fn Position.attempt(self, park: Park, move: Move) -> Outcome {
+  if @is_hug() { return :refused(:already_hugged) }
+  :step(person, direction) = move else {
+    if @turn == :sulker { return :refused(:sulker_must_step) }
+    return :allowed(Position { ..self, turn: :sulker })
+  }
+
+  if person.side != @turn { return :refused(:wrong_side) }
+  target = @square_of(person).toward(direction) else return :refused(:fence)
+  if not park.is_grass(target) { return :refused(:tree) }
+  if person.side == :friends {
+    if target == @cloud { return :refused(:cloud) }
+    if target == @abe or target == @bea { return :refused(:other_friend) }
+  }
+
+  :allowed(match person {
+    :sulker => Position {
+      ..self,
+      sulker: target,
+      footprint: @sulker,
+      cloud: @footprint,
+      turn: :friends,
+    }
+    :abe => Position { ..self, abe: target, turn: :sulker }
+    :bea => Position { ..self, bea: target, turn: :sulker }
+  })
+}
+
+// Says whether one turn can lead from the first position to the second.
+pub spec fn leads_to(park: Park, from: Position, to: Position) -> Bool {
+  opaque
+  any move: Move { from.attempt(park, move) == :allowed(to) }
+}
+
+// What one turn can do, whichever move is made.
+pub proof fn every_turn_is_fair(park: Park, from: Position, to: Position) {
+  require from.fits(park), leads_to(park, from, to)
+
+  claim not from.is_hug() and to.turn != from.turn
+
+  // Nobody ends up in a tree.
+  claim to.fits(park)
+
+  // The sulker takes exactly one step, and the cloud follows his route.
+  claim if from.turn == :sulker {
+    from.sulker.distance_to(to.sulker) == 1
+      and to.footprint == from.sulker
+      and to.cloud == from.footprint
+      and to.abe == from.abe
+      and to.bea == from.bea
+  }
+
+  // The friends take at most one step between them.
+  claim if from.turn == :friends {
+    from.abe.distance_to(to.abe) + from.bea.distance_to(to.bea) <= 1
+      and to.sulker == from.sulker
+      and to.footprint == from.footprint
+      and to.cloud == from.cloud
+  }
+
+  // A friend never walks under the cloud, so they can't reach him while he's under it.
+  claim to.abe == from.abe or to.abe != to.cloud
+  claim to.bea == from.bea or to.bea != to.cloud
+  claim if from.turn == :friends and from.sulker == from.cloud { not to.is_hug() }
+}
