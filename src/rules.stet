@@ -3,6 +3,10 @@ import ./park { Direction, Park, Square }
 
 pub type Side = sulker | friends
 
+pub fn Side.other(self) -> Side {
+  if self == :sulker { :friends } else { :sulker }
+}
+
 pub table Person | side: Side {
   sulker         | :sulker
   abe            | :friends
