@@ -1,7 +1,7 @@
 // A park's positions as a graph, which can be walked forward or backward a turn at a time.
 part proofs/graph
 
-import ./park { Direction, Park, Square }
+import ./park { Park, direction_between }
 import ./rules { Move, Position, Side, leads_to }
 
 const sulker_moves: List<Move> = [

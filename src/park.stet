@@ -32,6 +32,13 @@ pub fn Square.distance_to(self, other: Square) -> Int {
   (Int(@column) - Int(other.column)).abs() + (Int(@row) - Int(other.row)).abs()
 }
 
+// Which way to step to reach a neighboring square.
+pub spec fn direction_between(from: Square, to: Square) -> Direction {
+  if to.row < from.row { return :north }
+  if to.row > from.row { return :south }
+  if to.column < from.column { :west } else { :east }
+}
+
 pub data Park { trees: [[Bool; width]; height] }
 
 // Plants trees at random. No two share a side, so there are many ways around them. They may still

@@ -1,18 +1,6 @@
 // Why rewinding a turn finds exactly the positions that it could have been played from.
 part of graph
 
-spec fn direction_between(from: Square, to: Square) -> Direction {
-  if to.row < from.row {
-    :north
-  } else if to.row > from.row {
-    :south
-  } else if to.column < from.column {
-    :west
-  } else {
-    :east
-  }
-}
-
 proof fn way_back_is_real(park: Park, position: Position, back: Move, earlier: Position) {
   require position.fits(park), moves_of(position.turn.other()).has(back)
   require step_back(park, position, back) == earlier
