@@ -3,7 +3,7 @@ part proofs/solver
 
 import ./graph
 import ./park { Park, direction_between }
-import ./rules { Position, leads_to }
+import ./rules { Move, Position, leads_to }
 
 // Says whether the friends can force a hug within this many turns, whatever the sulker does. Both
 // sides' turns count.
@@ -131,4 +131,48 @@ pub fn Solution.turns_left(self, position: Position) -> Size {
   claim hug_takes(@park, position, result)
 
   @turns[position]
+}
+
+// Returns the quickest move for the friends, or the most stubborn one for the sulker. Ties go to
+// the first that's listed, so the friends wait only when every step would be worse.
+pub fn Solution.best_move(self, position: Position) -> Move {
+  proved require position.fits(@park) and not position.is_hug()
+  claim never panics
+  claim position.attempt(@park, result) is :allowed(next)
+    and hug_takes(@park, next, @turns_left(position) - 1)
+
+  turns = @turns_left(position)
+  proof layers_are_linked(@park, turns - 1)
+  proof turns_keep_fitting(@park, position)
+  moves = graph.moves_of(position.turn)
+  for at, move in moves {
+    invariant every tried in moves[..at] {
+      not (position.attempt(@park, tried) is :allowed(next) and hug_takes(@park, next, turns - 1))
+    }
+
+    :allowed(next) = position.attempt(@park, move) else continue
+    prove leads_to(@park, position, next)
+    proof count_is_unique(@park, next, @turns_left(next), turns - 1)
+    if @turns_left(next) == turns - 1 { return move }
+  }
+
+  panic("every count comes from some move")
+}
+
+// No move beats the best one: the sulker can't gain time, and the friends can't save any.
+pub proof fn no_move_is_better(park: Park, from: Position, before: Int, to: Position, after: Int) {
+  require from.fits(park), leads_to(park, from, to)
+  require hug_takes(park, from, before), hug_takes(park, to, after)
+  claim if from.turn == :sulker { after <= before - 1 } else { after >= before - 1 }
+
+  rules.every_turn_is_fair(park, from, to)
+  if after > before - 1 { more_time_never_hurts(park, before - 1, after - 1) }
+  if after < before - 1 { more_time_never_hurts(park, after, before - 2) }
+}
+
+pub proof fn count_is_unique(park: Park, position: Position, one: Int, other: Int) {
+  claim if hug_takes(park, position, one) and hug_takes(park, position, other) { one == other }
+
+  if one < other { more_time_never_hurts(park, one, other - 1) }
+  if other < one { more_time_never_hurts(park, other, one - 1) }
 }

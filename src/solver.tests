@@ -70,3 +70,10 @@ test "a sulker with a friend on each side has one turn left" {
 }
 
 test "a park that's cut in two has no solution" { expect solve(park_of(["...#..."])) is none }
+
+test "the best sulker hides under his cloud, and the best friends hug when they can" {
+  solution = solve(park_of(["....."])) else panic("the friends can always reach him here")
+  position = heading_east(Square(3, 0), Square(4, 0))
+  expect solution.best_move(position) == :step(:sulker, :west)
+  expect solution.best_move(Position { ..position, turn: :friends }) == :step(:abe, :west)
+}
