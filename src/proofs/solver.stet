@@ -22,7 +22,7 @@ proof fn turns_keep_fitting(park: Park, position: Position) {
   }
 }
 
-proof fn more_time_never_hurts(park: Park, fewer: Int, more: Int) {
+pub proof fn more_time_never_hurts(park: Park, fewer: Int, more: Int) {
   require fewer <= more
   decreases fewer
   claim every position: Position {

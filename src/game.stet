@@ -1,0 +1,170 @@
+// One chase, between the player and the computer. The player goes first, and a move is the player's
+// turn together with the computer's reply.
+import ./park { Park }
+import ./puzzle { Puzzle }
+import ./rules { Move, Position, Side, leads_to }
+import ./solver { Solution, hug_within }
+
+// The history has the start, and then the position after each turn.
+pub type Game { pub readonly puzzle: Puzzle, pub readonly side: Side, history: List<Position> }
+  claim is_played_out(@puzzle.solution, @side, @history)
+  claim @history.size % 2 == 1 or @history[@history.size - 1].is_hug()
+
+// The sides took turns by the rules, and the computer made a best move on each of its turns.
+spec fn is_played_out(solution: Solution, side: Side, history: [Position]) -> Bool {
+  history.size > 0
+    and every i, position in history {
+      position.fits(solution.park) and (position.turn == side) == (i % 2 == 0)
+    }
+    and every i in 1..history.size {
+      leads_to(solution.park, history[i - 1], history[i])
+        and (i % 2 == 1
+          or solution.turns_left(history[i]) == solution.turns_left(history[i - 1]) - 1)
+    }
+}
+
+pub fn Game.new(take puzzle: Puzzle, side: Side) -> Game {
+  claim identical(result.puzzle, old puzzle) and result.side == side
+  claim result.moves_made() == 0 and not result.is_over()
+
+  start = Position { ..puzzle.start, turn: side }
+  Game { puzzle, side, history: [start] }
+}
+
+pub fn Game.park(self) -> Park { @puzzle.solution.park }
+pub fn Game.position(self) -> Position { @history[@history.size - 1] }
+pub fn Game.is_over(self) -> Bool { @position().is_hug() }
+pub fn Game.moves_made(self) -> Int { @history.size / 2 }
+
+// Counts the moves to the hug if both sides play their best from here.
+pub fn Game.moves_left(self) -> Int {
+  claim result >= 0 and (result == 0) == @is_over()
+
+  // The friends can force a hug within that many moves, and not within fewer.
+  claim hug_within(@park(), @position(), 2 * result)
+  claim not hug_within(@park(), @position(), 2 * (result - 1))
+
+  spec turns = @puzzle.solution.turns_left(@position())
+  proof solver.more_time_never_hurts(@park(), turns, turns + 1)
+  proof solver.more_time_never_hurts(@park(), turns - 2, turns - 1)
+  @moves_from(@position())
+}
+
+// Counts the moves of the whole chase if nobody slips.
+pub fn Game.par(self) -> Int { @moves_from(@history[0]) }
+
+fn Game.moves_from(self, position: Position) -> Int {
+  proved require position.fits(@park())
+
+  @puzzle.solution.turns_left(position).ceil_div(2)
+}
+
+// Returns none once the game is over.
+pub fn Game.hint(self) -> Move? {
+  claim (result is none) == @is_over()
+
+  if @is_over() { none } else { @puzzle.solution.best_move(@position()) }
+}
+
+// Makes the player's move and returns the computer's reply, or none if the move ended in a hug. It
+// fails with a Refusal if the rules forbid the move.
+pub fn Game.play(edit self, move: Move) -> Move? {
+  // Only a forbidden move is refused, and it costs nothing. Any other is made as it was given.
+  claim fails == ((old self).position().attempt(@park(), move) is :refused(_))
+  claim if fails { identical(self, old self) }
+  claim if succeeds { @moves_made() == (old self).moves_made() + 1 }
+  claim if succeeds {
+    (old @history).is_prefix_of(@history)
+      and (old self).position().attempt(@park(), move) == :allowed(@history[(old @history).size])
+  }
+
+  claim identical(@puzzle, old @puzzle) and @side == old @side
+
+  // The computer never gives up a move, and nor does a player who follows the hint.
+  claim if succeeds and @side == :sulker { @moves_left() <= (old self).moves_left() - 1 }
+  claim if succeeds and @side == :friends { @moves_left() >= (old self).moves_left() - 1 }
+  claim if move == (old self).hint() { succeeds and @moves_left() == (old self).moves_left() - 1 }
+
+  solution = @puzzle.solution
+  before = @position()
+  moved = match before.attempt(solution.park, move) {
+    :allowed(next) => next
+    :refused(reason) => fail reason
+  }
+
+  proof rules.every_turn_is_fair(solution.park, before, moved)
+  proof solver.no_move_is_better(
+    solution.park,
+    before,
+    solution.turns_left(before),
+    moved,
+    solution.turns_left(moved),
+  )
+  proof solver.count_is_unique(
+    solution.park,
+    moved,
+    solution.turns_left(moved),
+    solution.turns_left(before) - 1,
+  )
+  if moved.is_hug() {
+    @history.push(moved)
+    return none
+  }
+
+  reply = solution.best_move(moved)
+  :allowed(answered) = moved.attempt(solution.park, reply) else panic("a best move is allowed")
+  proof rules.every_turn_is_fair(solution.park, moved, answered)
+  proof solver.count_is_unique(
+    solution.park,
+    answered,
+    solution.turns_left(answered),
+    solution.turns_left(moved) - 1,
+  )
+  @history.extend([moved, answered])
+  reply
+}
+
+// The cloud is always exactly where the sulker stood two moves, or four turns, earlier.
+pub proof fn cloud_is_two_moves_behind(game: Game, now: Int) {
+  require 4 <= now < game.history.size
+  claim game.history[now].cloud == game.history[now - 4].sulker
+
+  rules.every_turn_is_fair(game.park(), game.history[now - 4], game.history[now - 3])
+  rules.every_turn_is_fair(game.park(), game.history[now - 3], game.history[now - 2])
+  rules.every_turn_is_fair(game.park(), game.history[now - 2], game.history[now - 1])
+  rules.every_turn_is_fair(game.park(), game.history[now - 1], game.history[now])
+}
+
+// Take the count that was shown after any earlier move. The computer's friends never finish later
+// than it said, and the computer's sulker is never hugged sooner.
+pub proof fn computer_keeps_its_word(game: Game, move: Int) {
+  require 0 <= 2 * move < game.history.size
+
+  spec promised = move + game.moves_from(game.history[2 * move])
+  spec finish = game.moves_made() + game.moves_left()
+  claim if game.side == :sulker { finish <= promised } else { finish >= promised }
+
+  computer_loses_no_turn(game, 2 * move, game.history.size - 1)
+}
+
+proof fn computer_loses_no_turn(game: Game, from: Int, to: Int) {
+  require 0 <= from <= to < game.history.size
+  decreases to
+
+  spec solution = game.puzzle.solution
+  spec promised = from + solution.turns_left(game.history[from])
+  spec finish = to + solution.turns_left(game.history[to])
+  claim if game.side == :sulker { finish <= promised } else { finish >= promised }
+
+  if from < to {
+    computer_loses_no_turn(game, from, to - 1)
+    (before, after) = (game.history[to - 1], game.history[to])
+    solver.no_move_is_better(
+      solution.park,
+      before,
+      solution.turns_left(before),
+      after,
+      solution.turns_left(after),
+    )
+  }
+}
