@@ -1,0 +1,16 @@
+test parse {
+  "n"         => :move(:step(:sulker, :north))
+  "w"         => :move(:step(:sulker, :west))
+  "  Down "   => :move(:step(:sulker, :south))
+  "a e"       => :move(:step(:abe, :east))
+  "bs"        => :move(:step(:bea, :south))
+  "BEA\tleft" => :move(:step(:bea, :west))
+  "wait"      => :move(:wait)
+  ""          => :look
+  "?"         => :help
+  "quit"      => :quit
+}
+
+test "a line that's nearly a move isn't taken for one" {
+  expect parse(each("a", "abe", "bea", "ne", "n e", "a n b s", "c n", "wait n", "é", "aé")) is none
+}
