@@ -1,21 +1,53 @@
 // Leave Me and My Cloud: a sulker, his raincloud and two friends with a hug to deliver.
 import cli
-import random
-import ./park { Park }
+import io
+import ./command
+import ./game { Game }
+import ./narrator
+import ./puzzle { Puzzle }
+import ./rules { Move, Side }
 
-// Draws a park.
+// A park that's picked at random has a short number, which is easy to pass on.
+const random_park_count = 10_000
+
+// Leave Me and My Cloud: dodge a hug, or deliver one. Type help in the game for the rules.
 data Options {
-  park: u64,  // the number of the park
+  side: Side = :sulker,  // the side that you play
+  park: u64?,            // the park's number, or else a random one
 }
 
-Options is cli.Cli { park as "--park N" }
+Options is cli.Cli { side as "--side", park as "--park N" }
 
 fn main() -> u8 {
   options = cli.read<Options>("cloud") catch e { return cli.report(e) }
-  var rng = random.new(options.park)
-  for row in Park.random(edit rng).trees {
-    Console.print(row.map(is_tree => if is_tree { "#" } else { "." }).join(""))
-  }
-
+  seed = options.park else u64(Random.below(random_park_count))
+  converse(Game(Puzzle(seed), options.side)) catch e { return io.report(1, "cloud: {e}") }
   0
+}
+
+// Answers each line, until the player quits or the input ends.
+fn converse(take game: Game) {
+  Console.print(narrator.opening(game))
+  var input = io.stdin()
+  while input.read_line() is some(line) {
+    wanted = command.parse(line.utf8_lossy()) else {
+      Console.print(narrator.not_understood)
+      continue
+    }
+
+    answer: Text = match wanted {
+      :move(move) => play(edit game, move)
+      :look => narrator.scene(game)
+      :help => narrator.help
+      :quit => return
+    }
+
+    Console.print(answer)
+  }
+}
+
+fn play(edit game: Game, move: Move) -> Text {
+  at_best = game.moves_left() - 1
+  reply = game.play(move) catch reason { return narrator.refusal(reason) }
+  narrator.after_move(game, reply, (game.moves_left() - at_best).abs())
 }

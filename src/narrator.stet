@@ -1,0 +1,105 @@
+// Everything that the game says.
+import ./game { Game }
+import ./picture
+import ./rules { Move, Position, Refusal }
+
+pub const help = """
+  The sulker wants to be left alone. Abe and Bea want to hug him.
+    On his turn he has to take one step. On theirs, one steps or both wait.
+    His cloud is always where he stood two moves earlier.
+    The friends won't walk under it, though it may drift over them: (A).
+    If he doubles back, he's under it and they can't reach him: (S).
+    But then they can close his ways out, and he still has to step.
+    It's a hug when he and a friend share a square: @.
+    Par is how many moves the chase lasts if nobody slips.
+
+  n, e, s, w    step as the sulker (or north, up and so on)
+  a n, b w      step as Abe or Bea (or just an, bw)
+  wait          keep both friends still
+  look          show the park again
+  quit          go home
+  """
+
+pub const not_understood = "I didn't follow that. Type help for the commands."
+
+pub table refusal(reason: Refusal) -> Str {
+  :already_hugged   => "The hug has been delivered."
+  :wrong_side       => "That's the other side's move. The sulker types n, and a friend a n or b n."
+  :sulker_must_step => "You're too cross to stand still."
+  :fence            => "The fence is in the way."
+  :tree             => "A tree is in the way."
+  :cloud            => "The friends won't walk under the cloud."
+  :other_friend     => "The other friend is standing there."
+}
+
+pub fn opening(game: Game) -> Text {
+  goal = match game.side {
+    :sulker => """
+      You're the sulker. Keep moving, and put off the hug for as long as you can.
+      The friends won't walk under your cloud, which trails two moves behind you.
+      """
+    :friends => """
+      You're Abe and Bea. Step one at a time, and hug the sulker as soon as you can.
+      You won't walk under his cloud, which trails two moves behind him.
+      """
+  }
+
+  "Leave Me and My Cloud, park {game.puzzle.seed}. Type help for the rules.\n{goal}\n{scene(game)}"
+}
+
+// Shows the park, and then the count or the result.
+pub fn scene(game: Game) -> Text {
+  caption = if game.is_over() { ending(game) } else { prompt(game) }
+  "\n{picture.draw(game.park(), game.position())}\n{caption}"
+}
+
+// Tells of the move that was just played. `slip` is how many moves worse it was than the best.
+pub fn after_move(game: Game, reply: Move?, slip: Int) -> Text {
+  var story = ""
+  if slip > 0 { story.add("That cost you {moves(slip)}.\n") }
+  if reply is some(move) { story.add("{describe(move, game.position())}\n") }
+  story + scene(game)
+}
+
+fn describe(move: Move, after: Position) -> Text {
+  match move {
+    :wait => "Abe and Bea wait, beaming."
+    :step(:sulker, way) if after.sulker == after.cloud =>
+      "The sulker doubles back {way.name}, under his cloud."
+    :step(:sulker, way) => "The sulker trudges {way.name}."
+    :step(:abe, way) => "Abe bounds {way.name}."
+    :step(:bea, way) => "Bea skips {way.name}."
+  }
+}
+
+fn prompt(game: Game) -> Text {
+  left = moves(game.moves_left())
+  score = "Move {game.moves_made() + 1}, par {game.par()}."
+  match game.side {
+    :sulker => "\"A hug within {left}, we promise!\"\n{score} Which way? (n, e, s, w)"
+    :friends =>
+      "You can hug him in {left}, and no sooner.\n{score} Who steps where? (a n, b w, wait)"
+  }
+}
+
+fn ending(game: Game) -> Text {
+  hug = game.position()
+  friend = if hug.sulker == hug.abe { "Abe" } else { "Bea" }
+  how = match hug.turn.other() {
+    :sulker => "The sulker walks straight into {friend}'s arms."
+    :friends => "{friend} throws both arms around the sulker."
+  }
+
+  "HUG! {how}\nThat took {moves(game.moves_made())}, and par is {game.par()}. {verdict(game)}"
+}
+
+fn verdict(game: Game) -> Str {
+  match (game.side, game.moves_made() == game.par()) {
+    (:sulker, true) => "A perfect sulk! You almost feel better."
+    (:sulker, false) => "You had more sulk left in you."
+    (:friends, true) => "A perfect hug! He very nearly smiles."
+    (:friends, false) => "Damp, but delivered."
+  }
+}
+
+fn moves(count: Int) -> Text { count.with_noun("move", "moves") }
