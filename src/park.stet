@@ -79,6 +79,11 @@ pub fn Park.grass(self) -> List<Square> {
   squares
 }
 
+// Says whether there are at least three ways off a square.
+pub fn Park.is_crossing(self, square: Square) -> Bool {
+  Direction.all.count(direction => square.toward(direction) is some(next) and @is_grass(next)) >= 3
+}
+
 fn Park.is_beside_tree(self, square: Square) -> Bool {
   Direction.all.any(direction => square.toward(direction) is some(next) and not @is_grass(next))
 }
