@@ -2,13 +2,15 @@
 import ./park { Direction }
 import ./rules { Move, Person }
 
-pub type Command = move(Move) | look | help | quit
+pub type Command = move(Move) | hint | undo | look | help | quit
 
 // Returns none if the line makes no sense. Case and extra spaces don't matter.
 pub fn parse(line: Str) -> Command? {
   lower = line.lower_ascii()
   match lower.words().list() {
     [] | ["look"] => :look
+    ["hint" | "h"] => :hint
+    ["undo" | "u"] => :undo
     ["help" | "?"] => :help
     ["quit" | "q"] => :quit
     ["wait"] => :move(:wait)
@@ -16,6 +18,13 @@ pub fn parse(line: Str) -> Command? {
     [word] => :move(try one_word_step(word))
     else => none
   }
+}
+
+// Returns a short line that makes this move.
+pub fn spelling(move: Move) -> Text {
+  :step(person, direction) = move else return "wait"
+  way = direction.name.first_bytes(1)
+  if person == :sulker { way } else { "{person.name.first_bytes(1)} {way}" }
 }
 
 // Reads a sulker's step, such as "n", or a friend's that's run together, such as "an".

@@ -14,3 +14,9 @@ test parse {
 test "a line that's nearly a move isn't taken for one" {
   expect parse(each("a", "abe", "bea", "ne", "n e", "a n b s", "c n", "wait n", "é", "aé")) is none
 }
+
+test "a move's spelling reads back as that move" {
+  move = Move.step(each(Person.all), each(Direction.all))
+  expect parse(spelling(move)) == :move(move)
+  expect parse(spelling(:wait)) == :move(:wait)
+}

@@ -124,6 +124,17 @@ pub fn Game.play(edit self, move: Move) -> Move? {
   reply
 }
 
+// Takes back the last move, or returns false if none has been made.
+pub fn Game.undo(edit self) -> Bool {
+  claim result == ((old self).moves_made() > 0)
+  claim @moves_made() == max((old self).moves_made() - 1, 0)
+  claim @history.is_prefix_of(old @history) and @position().turn == @side
+
+  if @moves_made() == 0 { return false }
+  @history.truncate(2 * @moves_made() - 1)
+  true
+}
+
 // The cloud is always exactly where the sulker stood two moves, or four turns, earlier.
 pub proof fn cloud_is_two_moves_behind(game: Game, now: Int) {
   require 4 <= now < game.history.size

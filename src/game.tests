@@ -39,3 +39,14 @@ test "the computer keeps its word against a player who wanders" {
     }
   }
 }
+
+test "undo retraces a whole game, even from the hug" {
+  var game = Game(Puzzle(3), each(Side.all)), seen = List<Position>()
+  while game.hint() is some(move) {
+    seen.push(game.position())
+    _ = game.play(move)
+  }
+
+  for position in reverse seen { expect game.undo() and game.position() == position }
+  expect not game.undo()
+}

@@ -37,6 +37,8 @@ fn converse(take game: Game) {
 
     answer: Text = match wanted {
       :move(move) => play(edit game, move)
+      :hint => narrator.hint(game)
+      :undo => if game.undo() { narrator.scene(game) } else { narrator.nothing_to_undo }
       :look => narrator.scene(game)
       :help => narrator.help
       :quit => return

@@ -1,4 +1,5 @@
 // Everything that the game says.
+import ./command
 import ./game { Game }
 import ./picture
 import ./rules { Move, Position, Refusal }
@@ -16,11 +17,14 @@ pub const help = """
   n, e, s, w    step as the sulker (or north, up and so on)
   a n, b w      step as Abe or Bea (or just an, bw)
   wait          keep both friends still
+  hint          name a best move (or just h)
+  undo          take back a move (or just u)
   look          show the park again
   quit          go home
   """
 
 pub const not_understood = "I didn't follow that. Type help for the commands."
+pub const nothing_to_undo = "There's no move to take back."
 
 pub table refusal(reason: Refusal) -> Str {
   :already_hugged   => "The hug has been delivered."
@@ -59,6 +63,18 @@ pub fn after_move(game: Game, reply: Move?, slip: Int) -> Text {
   if slip > 0 { story.add("That cost you {moves(slip)}.\n") }
   if reply is some(move) { story.add("{describe(move, game.position())}\n") }
   story + scene(game)
+}
+
+pub fn hint(game: Game) -> Text {
+  move = game.hint() else return refusal(:already_hugged)
+  advice: Text = match move {
+    :wait => "stand still, and let him take a step"
+    :step(:sulker, way) => "go {way.name}"
+    :step(:abe, way) => "send Abe {way.name}"
+    :step(:bea, way) => "send Bea {way.name}"
+  }
+
+  "Hint: {advice}. ({command.spelling(move)})"
 }
 
 fn describe(move: Move, after: Position) -> Text {
