@@ -2,7 +2,7 @@
 import ./park { Direction }
 import ./rules { Move, Person }
 
-pub type Command = move(Move) | hint | undo | look | help | quit
+pub type Command = move(Move) | hint | undo | again | swap | next | park(u64) | look | help | quit
 
 // Returns none if the line makes no sense. Case and extra spaces don't matter.
 pub fn parse(line: Str) -> Command? {
@@ -11,6 +11,10 @@ pub fn parse(line: Str) -> Command? {
     [] | ["look"] => :look
     ["hint" | "h"] => :hint
     ["undo" | "u"] => :undo
+    ["again"] => :again
+    ["swap"] => :swap
+    ["next"] => :next
+    ["park", number] => :park(try number.to_u64())
     ["help" | "?"] => :help
     ["quit" | "q"] => :quit
     ["wait"] => :move(:wait)

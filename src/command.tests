@@ -20,3 +20,8 @@ test "a move's spelling reads back as that move" {
   expect parse(spelling(move)) == :move(move)
   expect parse(spelling(:wait)) == :move(:wait)
 }
+
+test "a park's number has to be in range" {
+  expect parse("park 18446744073709551615") == :park(u64.max_value())
+  expect parse(each("park", "park -1", "park x", "park 18446744073709551616")) is none
+}

@@ -39,6 +39,10 @@ fn converse(take game: Game) {
       :move(move) => play(edit game, move)
       :hint => narrator.hint(game)
       :undo => if game.undo() { narrator.scene(game) } else { narrator.nothing_to_undo }
+      :again => begin(edit game, game.puzzle, game.side)
+      :swap => begin(edit game, game.puzzle, game.side.other())
+      :next => begin(edit game, game.puzzle.next(), game.side)
+      :park(seed) => begin(edit game, Puzzle(seed), game.side)
       :look => narrator.scene(game)
       :help => narrator.help
       :quit => return
@@ -46,6 +50,11 @@ fn converse(take game: Game) {
 
     Console.print(answer)
   }
+}
+
+fn begin(edit game: Game, take puzzle: Puzzle, side: Side) -> Text {
+  game = Game(puzzle, side)
+  narrator.opening(game)
 }
 
 fn play(edit game: Game, move: Move) -> Text {

@@ -38,3 +38,16 @@ test "a bad option is refused" with scenarios {
     }
   })
 }
+
+test "a new game starts just as it would from the command line" with scenarios {
+  set_time_limit(120s)
+  with_game(() => {
+    expect transcript("--park 6", ["e", "again"]).ends_with(transcript("--park 6", []))
+    expect transcript("--park 6", ["e", "swap"])
+      .ends_with(transcript("--park 6 --side friends", []))
+    expect transcript("--side friends", ["park 4"])
+      .ends_with(transcript("--park 4 --side friends", []))
+    expect transcript("--park 6", ["next"]).ends_with(transcript("--park 7", []))
+    expect transcript("--park 18446744073709551615", ["next"]).ends_with(transcript("--park 0", []))
+  })
+}

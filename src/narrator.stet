@@ -19,6 +19,8 @@ pub const help = """
   wait          keep both friends still
   hint          name a best move (or just h)
   undo          take back a move (or just u)
+  again, swap   start this park over, on the same side or the other
+  next, park 7  go to the next park, or to any other
   look          show the park again
   quit          go home
   """
@@ -106,7 +108,11 @@ fn ending(game: Game) -> Text {
     :friends => "{friend} throws both arms around the sulker."
   }
 
-  "HUG! {how}\nThat took {moves(game.moves_made())}, and par is {game.par()}. {verdict(game)}"
+  """
+    HUG! {how}
+    That took {moves(game.moves_made())}, and par is {game.par()}. {verdict(game)}
+    What now? (undo, again, swap, next, quit)
+    """
 }
 
 fn verdict(game: Game) -> Str {

@@ -30,6 +30,9 @@ pub fn Puzzle.new(seed: u64) -> Puzzle {
   }
 }
 
+// The parks form a ring, so park 0 follows the last.
+pub fn Puzzle.next(self) -> Puzzle { Puzzle(@seed +% 1) }
+
 // The longest chase of all tends to open with a dull walk across the park, so distance counts
 // against a start.
 fn hardest_start(solution: Solution) -> Position? {
