@@ -6,3 +6,12 @@ set -eu
 "$PROGRAM" --park 1 < /dev/null > second
 diff first second
 grep -q '#' first
+
+# A very long line, and one that isn't text, are each refused, and the game goes on.
+{ head -c 5000000 /dev/zero; printf '\n\377\376\nhint\r\n'; } | "$PROGRAM" --park 6 > out
+test "$(grep -c "didn't follow" out)" = 2
+grep -q '^Hint: go east' out
+
+# Friends who only wait never get their hug, however long they keep it up.
+yes wait | head -n 20000 | "$PROGRAM" --park 6 --side friends > out
+tail -n 1 out | grep -q '^Move 20001, par 13\.'
