@@ -3,7 +3,7 @@
 ## Open questions about the spec
 - **Can the sulker stand still?** Here he can't. After two moves the cloud would settle on him, and no hug could ever arrive.
 - **Do both friends move at once?** Here one of them steps, or both wait. That's when the cloud matters: in trials it made a chase up to twice as long, and added only a move or two when both friends stepped.
-- **Can the sulker be left alone for good?** Not here. In every small park that was tried, two friends could force a hug from anywhere. So each side plays against par, which is how long the chase lasts if nobody slips.
+- **Can the sulker be left alone for good?** Not here. In every park that was tried, unless trees cut it in two, two friends could force a hug from anywhere. So each side plays against par, which is how long the chase lasts if nobody slips.
 
 ## Rules that must always hold
 1. The cloud is always exactly where the sulker stood two moves earlier.
@@ -13,3 +13,13 @@
 5. The count of moves to the finish is exact, and a hint is never worse than another move.
 6. The same seed always gives the same park, and a game that can be finished.
 7. A mistyped or forbidden move costs me nothing.
+
+## Other rules that a player would notice
+- A park is 7 by 5 with seven trees. Its number is from 0 to 2^64 - 1, and `next` goes from the last to 0. A random one is below 10,000.
+- Both sides get the same starting squares. The player always goes first, so their pars can differ.
+- Every count is in the player's own moves.
+- The cloud may drift over a friend, who may stay or leave. That's no shelter for the sulker: stepping onto a friend is a hug, even under the cloud.
+- The friends can't share a square.
+- The computer always makes the same move in the same position.
+- Hints and undos are free, and friends who dawdle are never sent home.
+- The program goes on after a hug, until `quit` or the end of the input. It then exits with 0. A bad option exits with 2, and unreadable input with 1.
