@@ -63,7 +63,6 @@ pub fn predecessors(park: Park, position: Position) -> List<Position> {
   var found = List<Position>()
   moves = moves_of(position.turn.other())
   for at, move in moves {
-    invariant every earlier in found { earlier.fits(park) and leads_to(park, earlier, position) }
     invariant every tried in moves[..at] {
       if step_back(park, position, tried) is some(earlier) { found.has(earlier) }
     }
@@ -116,7 +115,6 @@ pub fn all_positions(park: Park) -> List<Position> {
   } by {
     prove first_steps.has((p.cloud, p.footprint))
     prove routes.has(((p.cloud, p.footprint), p.sulker))
-    prove friend_places.has((p.abe, p.bea))
   }
 
   choices.map(((route, (friends, turn))) => {
@@ -132,10 +130,6 @@ fn pairs<A: Plain + Equal, B: Plain + Equal>(firsts: [A], seconds: [B]) -> List<
 
   var found = List<(A, B)>()
   for i, first in firsts {
-    invariant every pair: (A, B) {
-      found.has(pair) == (firsts[..i].has(pair.0) and seconds.has(pair.1))
-    }
-
     for j, second in seconds {
       invariant every pair: (A, B) {
         found.has(pair)

@@ -61,17 +61,7 @@ pub fn Park.grass(self) -> List<Square> {
 
   var squares = List<Square>()
   for row in 0..height {
-    invariant every square: Square {
-      squares.has(square) == (@is_grass(square) and square.row < row)
-    }
-
     for column in 0..width {
-      invariant every square: Square {
-        squares.has(square)
-          == (@is_grass(square)
-            and (square.row < row or (square.row == row and square.column < column)))
-      }
-
       if @is_grass(Square(column, row)) { squares.push(Square(column, row)) }
     }
   }

@@ -165,7 +165,6 @@ pub proof fn no_move_is_better(park: Park, from: Position, before: Int, to: Posi
   require hug_takes(park, from, before), hug_takes(park, to, after)
   claim if from.turn == :sulker { after <= before - 1 } else { after >= before - 1 }
 
-  rules.every_turn_is_fair(park, from, to)
   if after > before - 1 { more_time_never_hurts(park, before - 1, after - 1) }
   if after < before - 1 { more_time_never_hurts(park, after, before - 2) }
 }

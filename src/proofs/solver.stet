@@ -17,8 +17,6 @@ proof fn turns_keep_fitting(park: Park, position: Position) {
   require position.fits(park)
   claim every next: Position {
     if leads_to(park, position, next) { next.fits(park) and not position.is_hug() }
-  } by {
-    rules.every_turn_is_fair(park, position, next)
   }
 }
 
@@ -65,7 +63,6 @@ proof fn sulker_can_double_back(park: Park, position: Position) {
       park,
       :step(:sulker, direction_between(position.sulker, position.footprint)),
     ) == :allowed(back)
-    prove leads_to(park, position, back)
   }
 }
 
