@@ -122,3 +122,22 @@ test "friends who slip once finish that many moves over par" with scenarios {
     expect printed.contains("That took 15 moves, and par is 13. Damp, but delivered.")
   })
 }
+
+test "each obstacle is named" with scenarios {
+  with_game(() => {
+    expect transcript("--park 4 --side friends", ["a n", "a e"])
+      .ends_with("The fence is in the way.\nThe friends won't walk under the cloud.\n")
+    expect transcript("--park 5 --side friends", ["a s"])
+      .ends_with("The other friend is standing there.\n")
+    expect transcript("--park 6", ["w"]).ends_with("A tree is in the way.\n")
+  })
+}
+
+test "a sulker who lasts until par has a perfect sulk" with scenarios {
+  with_game(() => {
+    printed = transcript("--park 6", "e e e e s n s n s n w n w s".words().list())
+    expect printed.contains("Bea skips north.") and not printed.contains("That cost you")
+    expect printed.contains("HUG! Bea throws both arms around the sulker.")
+    expect printed.contains("That took 14 moves, and par is 14. A perfect sulk!")
+  })
+}
