@@ -9,6 +9,7 @@ import ./solver { Solution, hug_within }
 pub type Game { pub readonly puzzle: Puzzle, pub readonly side: Side, history: List<Position> }
   claim is_played_out(@puzzle.solution, @side, @history)
   claim @history.size % 2 == 1 or @history[@history.size - 1].is_hug()
+  claim @history[0] == Position { ..@puzzle.start, turn: @side }
 
 // The sides took turns by the rules, and the computer made a best move on each of its turns.
 spec fn is_played_out(solution: Solution, side: Side, history: [Position]) -> Bool {
@@ -27,6 +28,10 @@ pub fn Game.new(take puzzle: Puzzle, side: Side) -> Game {
   claim identical(result.puzzle, old puzzle) and result.side == side
   claim result.moves_made() == 0 and not result.is_over()
 
+  // Both sides start on the puzzle's squares, and the player goes first.
+  claim result.position() == Position { ..(old puzzle).start, turn: side }
+  claim result.moves_left() == result.par()
+
   start = Position { ..puzzle.start, turn: side }
   Game { puzzle, side, history: [start] }
 }
@@ -44,18 +49,27 @@ pub fn Game.moves_left(self) -> Int {
   claim hug_within(@park(), @position(), 2 * result)
   claim not hug_within(@park(), @position(), 2 * (result - 1))
 
-  spec turns = @puzzle.solution.turns_left(@position())
-  proof solver.more_time_never_hurts(@park(), turns, turns + 1)
-  proof solver.more_time_never_hurts(@park(), turns - 2, turns - 1)
   @moves_from(@position())
 }
 
 // Counts the moves of the whole chase if nobody slips.
-pub fn Game.par(self) -> Int { @moves_from(@history[0]) }
+pub fn Game.par(self) -> Int {
+  // It's the exact count from the puzzle's start, whatever has been played since.
+  spec start = Position { ..@puzzle.start, turn: @side }
+  claim hug_within(@park(), start, 2 * result)
+  claim not hug_within(@park(), start, 2 * (result - 1))
+
+  @moves_from(@history[0])
+}
 
 fn Game.moves_from(self, position: Position) -> Int {
   proved require position.fits(@park())
+  claim hug_within(@park(), position, 2 * result)
+  claim not hug_within(@park(), position, 2 * (result - 1))
 
+  spec turns = @puzzle.solution.turns_left(position)
+  proof solver.more_time_never_hurts(@park(), turns, turns + 1)
+  proof solver.more_time_never_hurts(@park(), turns - 2, turns - 1)
   @puzzle.solution.turns_left(position).ceil_div(2)
 }
 
@@ -78,7 +92,16 @@ pub fn Game.play(edit self, move: Move) -> Move? {
       and (old self).position().attempt(@park(), move) == :allowed(@history[(old @history).size])
   }
 
-  claim identical(@puzzle, old @puzzle) and @side == old @side
+  // The reply that's returned is the one that the computer made.
+  claim if succeeds {
+    match result {
+      some(reply) => @history[@history.size - 2].attempt(@park(), reply) == :allowed(@position())
+        and @history.size == (old @history).size + 2
+      none => @is_over() and @history.size == (old @history).size + 1
+    }
+  }
+
+  claim identical(@puzzle, old @puzzle) and @side == old @side and @par() == (old self).par()
 
   // The computer never gives up a move, and nor does a player who follows the hint.
   claim if succeeds and @side == :sulker { @moves_left() <= (old self).moves_left() - 1 }
@@ -129,6 +152,7 @@ pub fn Game.undo(edit self) -> Bool {
   claim result == ((old self).moves_made() > 0)
   claim @moves_made() == max((old self).moves_made() - 1, 0)
   claim @history.is_prefix_of(old @history) and @position().turn == @side
+  claim identical(@puzzle, old @puzzle) and @side == old @side and @par() == (old self).par()
 
   if @moves_made() == 0 { return false }
   @history.truncate(2 * @moves_made() - 1)
@@ -144,6 +168,27 @@ pub proof fn cloud_is_two_moves_behind(game: Game, now: Int) {
   rules.every_turn_is_fair(game.park(), game.history[now - 3], game.history[now - 2])
   rules.every_turn_is_fair(game.park(), game.history[now - 2], game.history[now - 1])
   rules.every_turn_is_fair(game.park(), game.history[now - 1], game.history[now])
+}
+
+// Until he has made two moves, it follows the two steps that he took before the game began.
+pub proof fn cloud_first_follows_the_start(game: Game, now: Int) {
+  require 0 <= now < game.history.size and now < 4
+
+  spec start = game.puzzle.start
+  spec his_moves = if game.side == :sulker { (now + 1) / 2 } else { now / 2 }
+  claim game.history[now].cloud == [start.cloud, start.footprint, start.sulker][his_moves]
+
+  if now >= 1 {
+    rules.every_turn_is_fair(game.park(), game.history[0], game.history[1])
+  }
+
+  if now >= 2 {
+    rules.every_turn_is_fair(game.park(), game.history[1], game.history[2])
+  }
+
+  if now >= 3 {
+    rules.every_turn_is_fair(game.park(), game.history[2], game.history[3])
+  }
 }
 
 // Take the count that was shown after any earlier move. The computer's friends never finish later
