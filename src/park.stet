@@ -20,8 +20,20 @@ pub table Direction | across: Int | down: Int {
 
 pub fn Square.new(column: Int, row: Int) -> Square { Square { column: u8(column), row: u8(row) } }
 
+// What each direction means. It doesn't read the table above, so that it can check it.
+pub spec fn is_one_step(from: Square, direction: Direction, to: Square) -> Bool {
+  match direction {
+    :north => to.column == from.column and to.row + 1 == from.row
+    :south => to.column == from.column and to.row == from.row + 1
+    :west => to.row == from.row and to.column + 1 == from.column
+    :east => to.row == from.row and to.column == from.column + 1
+  }
+}
+
 // Returns the next square in that direction, or none at the fence.
 pub fn Square.toward(self, direction: Direction) -> Square? {
+  claim every other: Square { (result == other) == is_one_step(self, direction, other) }
+
   column = Int(@column) + direction.across
   row = Int(@row) + direction.down
   if 0 <= column < width and 0 <= row < height { Square(column, row) } else { none }
@@ -29,6 +41,9 @@ pub fn Square.toward(self, direction: Direction) -> Square? {
 
 // Counts the steps between two squares, as if there were no trees.
 pub fn Square.distance_to(self, other: Square) -> Int {
+  claim (result == 0) == (self == other)
+  claim (result == 1) == is_one_step(self, direction_between(self, other), other)
+
   (Int(@column) - Int(other.column)).abs() + (Int(@row) - Int(other.row)).abs()
 }
 

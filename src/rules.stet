@@ -1,5 +1,5 @@
 // The rules of the chase: where everyone stands, and who may step where.
-import ./park { Direction, Park, Square }
+import ./park { Direction, Park, Square, is_one_step }
 
 pub type Side = sulker | friends
 
@@ -84,6 +84,53 @@ pub fn Position.attempt(self, park: Park, move: Move) -> Outcome {
     :abe => Position { ..self, abe: target, turn: :sulker }
     :bea => Position { ..self, bea: target, turn: :sulker }
   })
+}
+
+// Who may step onto which square. This is kept apart from `attempt`, which it checks.
+spec fn may_enter(park: Park, position: Position, person: Person, square: Square) -> Bool {
+  park.is_grass(square) and match person {
+    :sulker => position.turn == :sulker
+    :abe => position.turn == :friends and square != position.cloud and square != position.bea
+    :bea => position.turn == :friends and square != position.cloud and square != position.abe
+  }
+}
+
+// The rules allow all that they should, and no more. Otherwise the computer could keep a promise by
+// refusing the sulker a way out.
+pub proof fn only_forbidden_moves_are_refused(park: Park, from: Position, move: Move) {
+  spec is_open = match move {
+    :wait => from.turn == :friends
+    :step(person, direction) => any square: Square {
+      is_one_step(from.square_of(person), direction, square)
+        and may_enter(park, from, person, square)
+    }
+  }
+
+  claim (from.attempt(park, move) is :allowed(_))
+    == (is_open and from.sulker != from.abe and from.sulker != from.bea)
+}
+
+// A step takes the person that it names the way that it says, and moves nobody else.
+pub proof fn a_move_does_what_it_says(park: Park, from: Position, move: Move, to: Position) {
+  require from.attempt(park, move) == :allowed(to)
+
+  claim if move is :step(:sulker, way) {
+    is_one_step(from.sulker, way, to.sulker)
+  } else {
+    to.sulker == from.sulker
+  }
+
+  claim if move is :step(:abe, way) {
+    is_one_step(from.abe, way, to.abe)
+  } else {
+    to.abe == from.abe
+  }
+
+  claim if move is :step(:bea, way) {
+    is_one_step(from.bea, way, to.bea)
+  } else {
+    to.bea == from.bea
+  }
 }
 
 // Says whether one turn can lead from the first position to the second.
