@@ -58,7 +58,10 @@ pub fn Game.par(self) -> Int {
   spec start = Position { ..@puzzle.start, turn: @side }
   claim hug_within(@park(), start, 2 * result)
   claim not hug_within(@park(), start, 2 * (result - 1))
+  claim result >= 10
 
+  spec turns = 2 * @moves_from(start)
+  proof solver.more_time_never_hurts(@park(), min(turns, 18), 18)
   @moves_from(@history[0])
 }
 

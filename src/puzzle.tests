@@ -1,7 +1,18 @@
-test "a seed gives a chase of at least ten moves for either side" {
+// Counts steps from the squares' own numbers, so that it shares nothing with `is_open_start`.
+fn gap(one: Square, other: Square) -> Int {
+  (Int(one.column) - Int(other.column)).abs() + (Int(one.row) - Int(other.row)).abs()
+}
+
+test "a seed gives a fair start, and a chase of at least ten moves for either side" {
   set_time_limit(120s)
   puzzle = Puzzle(each(u64(0), 2, 7, 17, u64.max_value()))
-  expect is_open_start(puzzle.solution.park, puzzle.start)
+  start = puzzle.start
+  expect start.turn == :sulker and start.cloud != start.sulker
+  expect gap(start.sulker, start.abe) >= 3 and gap(start.sulker, start.bea) >= 3
+  for square in [start.sulker, start.abe, start.bea] {
+    expect puzzle.solution.park.grass().count(next => gap(square, next) == 1) >= 3
+  }
+
   expect puzzle.solution.turns_left(puzzle.start) >= 20
   expect puzzle.solution.turns_left(Position { ..puzzle.start, turn: :friends }) >= 20
 }
