@@ -1,4 +1,6 @@
 // Leave Me and My Cloud: a sulker, his raincloud and two friends with a hug to deliver.
+must not panic
+
 import cli
 import io
 import ./command

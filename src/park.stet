@@ -1,4 +1,6 @@
 // A park is a small grid of grass and trees.
+part proofs/park
+
 import random
 
 pub const width = 7
@@ -18,7 +20,11 @@ pub table Direction | across: Int | down: Int {
   west              | -1          | 0
 }
 
-pub fn Square.new(column: Int, row: Int) -> Square { Square { column: u8(column), row: u8(row) } }
+pub fn Square.new(column: Int, row: Int) -> Square {
+  require 0 <= column < width, 0 <= row < height
+
+  Square { column: u8(column), row: u8(row) }
+}
 
 // What each direction means. It doesn't read the table above, so that it can check it.
 pub spec fn is_one_step(from: Square, direction: Direction, to: Square) -> Bool {
@@ -60,7 +66,9 @@ pub data Park { trees: [[Bool; width]; height] }
 // cut off a part of the park.
 pub fn Park.random(edit rng: random.Rng) -> Park {
   var park = Park { trees: [[false; width]; height] }
-  for _ in 0..tree_count {
+  for planted in 0..tree_count {
+    invariant spare_clearings(park) >= tree_count - planted
+
     clearings = park.grass().filter(square => not park.is_beside_tree(square))
     square = rng.choice(clearings) else panic("each tree rules out at most five squares")
     park.trees[square.row][square.column] = true

@@ -38,6 +38,7 @@ pub type Solution { pub readonly park: Park, turns: Map<Position, Size> }
 // Returns none if there's a position from which the sulker can stay away forever, as there is when
 // trees cut the park in two.
 pub fn solve(park: Park) -> Solution? {
+  claim terminates
   claim if result is some(solution) { solution.park == park }
   claim if result is none {
     any position: Position {
@@ -55,6 +56,7 @@ pub fn solve(park: Park) -> Solution? {
     invariant is_layer(park, layer, turns)
     invariant is_solved_within(park, solved, turns - 1)
     invariant every position, count in solved { hug_takes(park, position, count) }
+    decreases unsolved_count(positions, solved)
 
     spec before = solved
     for position in layer {
@@ -67,6 +69,15 @@ pub fn solve(park: Park) -> Solution? {
     }
 
     proof more_time_never_hurts(park, turns - 1, turns)
+    prove unsolved_count(positions, solved) < unsolved_count(positions, before) by {
+      prove any position: Position { layer.has(position) }
+      prove every position in layer {
+        positions.has(position) and solved.has(position) and not before.has(position)
+      }
+
+      solving_leaves_fewer(positions, before, solved)
+    }
+
     layer = one_turn_earlier(park, solved, layer, turns)
     turns += 1
   }

@@ -103,3 +103,28 @@ proof fn stays_empty(park: Park, turns: Int, later: Int) {
     more_time_never_hurts(park, turns - 1, later - 2)
   }
 }
+
+spec fn unsolved_count(positions: [Position], solved: Map<Position, Size>) -> Int {
+  positions.count(position => not solved.has(position))
+}
+
+// Each layer solves a position that wasn't solved before, so the layers run out.
+proof fn solving_leaves_fewer(
+  positions: [Position],
+  before: Map<Position, Size>,
+  after: Map<Position, Size>,
+) {
+  require every position in positions {
+    if before.has(position) { after.has(position) }
+  }
+
+  decreases positions.size
+  claim unsolved_count(positions, after) <= unsolved_count(positions, before)
+  claim if any position in positions { after.has(position) and not before.has(position) } {
+    unsolved_count(positions, after) < unsolved_count(positions, before)
+  }
+
+  if positions.size > 0 {
+    solving_leaves_fewer(positions[..positions.size - 1], before, after)
+  }
+}
