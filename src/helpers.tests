@@ -1,3 +1,6 @@
+import random
+import ./game { Game }
+import ./graph
 import ./park { Direction, Park, Square }
 import ./rules { Move, Position }
 
@@ -22,4 +25,13 @@ pub fn heading_east(abe: Square, bea: Square) -> Position {
     bea,
     turn: :sulker,
   }
+}
+
+// Mostly follows the hint, so that the chase lasts, and sometimes makes any allowed move, so that
+// it goes somewhere new.
+pub fn wandering_move(game: Game, edit rng: random.Rng) -> Move {
+  allowed = graph.moves_of(game.side)
+    .filter(move => game.position().attempt(game.park(), move) is :allowed(_))
+  move = if rng.below(4) == 0 { rng.choice(allowed) } else { game.hint() }
+  move else panic("the game isn't over")
 }

@@ -23,4 +23,6 @@ test "the cloud hides nobody, and a hug has its own mark" {
   expect top_row(position) == "|(A) :  S  B "
   expect top_row(Position { ..position, cloud: Square(2, 0) }) == "| A  : (S) B "
   expect top_row(Position { ..position, bea: Square(2, 0) }) == "|(A) :  @  . "
+  expect top_row(Position { ..position, bea: Square(1, 0) }) == "|(A) B  S  . "
+  expect top_row(Position { ..position, sulker: Square(0, 0) }) == "|(@) :  .  B "
 }

@@ -1,0 +1,37 @@
+import random
+import ./graph
+import ./helpers { wandering_move }
+import ./park { Direction }
+import ./puzzle { Puzzle }
+import ./rules { Side }
+
+// Reads a hint's words as a player would, without the letters in parentheses.
+fn move_advised(advice: Str) -> Move? {
+  if advice == "stand still, and let him take a step" { return :wait }
+  match advice.words().list() {
+    ["go", way] => :step(:sulker, try Direction.from_name(way))
+    ["send", "Abe", way] => :step(:abe, try Direction.from_name(way))
+    ["send", "Bea", way] => :step(:bea, try Direction.from_name(way))
+    else => none
+  }
+}
+
+test "a hint's words and its letters both name the best move" {
+  side = each(Side.all)
+  var game = Game(Puzzle(6), side), rng = random.new(0), advised = Set<Move>()
+  for _ in 0..600 {
+    if game.is_over() {
+      while game.undo() {}
+    }
+
+    best = game.hint() else panic("the game isn't over")
+    line = hint(game)
+    (words, some(letters)) = line.cut_text(". (") else panic("a hint ends with what to type")
+    expect move_advised(words.trim_prefix("Hint: ")) == best
+    expect command.parse(letters.trim_suffix(")")) == :move(best)
+    advised.add(best)
+    _ = game.play(wandering_move(game, edit rng))
+  }
+
+  expect advised == Set.of(graph.moves_of(side))
+}
