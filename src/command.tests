@@ -8,7 +8,18 @@ test parse {
   "wait"      => :move(:wait)
   ""          => :look
   "?"         => :help
+  "help"      => :help
+  "look"      => :look
+  "hint"      => :hint
+  "h"         => :hint
+  "undo"      => :undo
+  "u"         => :undo
+  "again"     => :again
+  "swap"      => :swap
+  "next"      => :next
+  "park 7"    => :park(7)
   "quit"      => :quit
+  "q"         => :quit
 }
 
 test "a line that's nearly a move isn't taken for one" {
@@ -24,4 +35,18 @@ test "a move's spelling reads back as that move" {
 test "a park's number has to be in range" {
   expect parse("park 18446744073709551615") == :park(u64.max_value())
   expect parse(each("park", "park -1", "park x", "park 18446744073709551616")) is none
+}
+
+test "every word for a direction works, for everyone" {
+  (way, words) = each(
+    (Direction.north, "n north up"),
+    (Direction.east, "e east right"),
+    (Direction.south, "s south down"),
+    (Direction.west, "w west left"),
+  )
+  for word in words.words() {
+    expect parse(word) == :move(:step(:sulker, way))
+    for name in ["a", "a ", "abe "] { expect parse("{name}{word}") == :move(:step(:abe, way)) }
+    for name in ["b", "b ", "bea "] { expect parse("{name}{word}") == :move(:step(:bea, way)) }
+  }
 }

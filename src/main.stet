@@ -22,9 +22,15 @@ Options is cli.Cli { side as "--side", park as "--park N" }
 
 fn main() -> u8 {
   options = cli.read<Options>("cloud") catch e { return cli.report(e) }
-  seed = options.park else u64(Random.below(random_park_count))
+  seed = options.park else random_park_number()
   converse(Game(Puzzle(seed), options.side)) catch e { return io.report(1, "cloud: {e}") }
   0
+}
+
+fn random_park_number() -> u64 {
+  claim result < 10_000
+
+  u64(Random.below(random_park_count))
 }
 
 // Answers each line, until the player quits or the input ends.

@@ -35,6 +35,31 @@ test "help explains the game, and nothing is read after quit" with scenarios {
   })
 }
 
+test "the short commands do what the long ones do" with scenarios {
+  with_game(() => {
+    short = transcript("--park 6", ["h", "right", "u", "up", "q", "look"])
+    expect short == transcript("--park 6", ["hint", "e", "undo", "n"])
+    expect not short.contains(narrator.not_understood)
+  })
+}
+
+test "a random park has a number below 10,000, which gives the same park again" with scenarios {
+  set_time_limit(120s)
+  with_game(() => {
+    var numbers = Set<u64>()
+    for _ in 0..3 {
+      opening = transcript("", [])
+      (digits, _) = opening.trim_prefix("Leave Me and My Cloud, park ").cut('.')
+      number = digits.to_u64() else panic("the first line has the park's number")
+      expect number < 10_000
+      expect transcript("--park {number}", ["park {number}"]) == opening + opening
+      numbers.add(number)
+    }
+
+    expect numbers.size > 1
+  })
+}
+
 test "a bad option is refused" with scenarios {
   with_game(() => {
     for arguments in ["--side cloud", "--park -1", "--park 18446744073709551616", "extra"] {
@@ -52,6 +77,9 @@ test "a new game starts just as it would from the command line" with scenarios {
       .ends_with(transcript("--park 6 --side friends", []))
     expect transcript("--side friends", ["park 4"])
       .ends_with(transcript("--park 4 --side friends", []))
+    expect transcript("--park 6 --side friends", ["wait", "again", "next"])
+      .ends_with(transcript("--park 7 --side friends", []))
+    expect transcript("--park 6 --side friends", ["swap"]).ends_with(transcript("--park 6", []))
     expect transcript("--park 6", ["next"]).ends_with(transcript("--park 7", []))
     expect transcript("--park 18446744073709551615", ["next"]).ends_with(transcript("--park 0", []))
   })

@@ -12,6 +12,12 @@ grep -q '#' first
 test "$(grep -c "didn't follow" out)" = 2
 grep -q '^Hint: go east' out
 
+# Input that can't be read, such as a folder, is reported, and isn't taken for the end of the input.
+status=0
+"$PROGRAM" --park 6 < . > out 2> errors || status=$?
+test "$status" = 1
+grep -q '^cloud: .*standard input' errors
+
 # Friends who only wait never get their hug, however long they keep it up.
 yes wait | head -n 20000 | "$PROGRAM" --park 6 --side friends > out
 tail -n 1 out | grep -q '^Move 20001, par 13\.'
