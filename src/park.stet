@@ -70,7 +70,10 @@ pub fn Park.random(edit rng: random.Rng) -> Park {
     invariant spare_clearings(park) >= tree_count - planted
 
     clearings = park.grass().filter(square => not park.is_beside_tree(square))
-    square = rng.choice(clearings) else panic("each tree rules out at most five squares")
+
+    // Stet promises that `below` gives the same numbers in later releases, but not that `choice`
+    // does.
+    square = clearings[rng.below(clearings.size)]
     park.trees[square.row][square.column] = true
   }
 
