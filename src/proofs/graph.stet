@@ -6,6 +6,7 @@ proof fn way_back_is_real(park: Park, position: Position, back: Move, earlier: P
   require step_back(park, position, back) == earlier
   claim earlier.fits(park) and leads_to(park, earlier, position)
 
+  // The move that leads here is the step from where that person was to where they are.
   forward: Move = match back {
     :step(person, _) =>
       :step(person, direction_between(earlier.square_of(person), position.square_of(person)))

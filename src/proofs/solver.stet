@@ -39,7 +39,6 @@ proof fn layers_are_linked(park: Park, turns: Int) {
       }
     }
   } by {
-    turns_keep_fitting(park, position)
     sulker_can_double_back(park, position)
   }
 }
