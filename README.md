@@ -38,15 +38,24 @@ Move 1, par 14. Which way? (n, e, s, w)
 ## What's proved
 For every park and every way of playing:
 - The cloud is exactly where the sulker stood two moves earlier. At first it follows two steps that he took before the game began.
-- A friend never walks under the cloud. Nobody ends up in a tree, and a turn is at most one step.
+- A friend never walks under the cloud or onto the other friend. Nobody ends up in a tree, and a turn is at most one step.
+- Every move that the rules allow is accepted, and takes the person that it names the way that it says. A forbidden move changes nothing.
 - The count is exact: the friends can force a hug in that many moves, and no fewer.
 - The computer's friends deliver the hug within every count that they've promised.
 - The computer's sulker is never hugged sooner than any count has said, so he holds out as long as possible.
 - A hint is an allowed move, and no other move does better.
-- A forbidden move changes nothing.
-- The solver gives up on a park only if it has a position from which the hug can't be forced.
+- Both sides start on the same squares. The friends are at least three steps from the sulker, he isn't under his cloud, and everyone has grass on at least three sides.
+- Par is the exact count at the start, and is at least 10.
+- An undo takes back exactly one move, along with the counts that followed it. Neither a move nor an undo changes the park, your side or par.
+- The solver always finishes, and gives up on a park only if it has a position from which the hug can't be forced.
+- A random park's number is below 10,000.
+- The game's code never panics, whatever you type. It can still run out of memory, or be unable to print.
+
+The proofs about play begin once a line has been read as a command, and stop before the answer is put into words. The rules for a start and for a par of 10 are checked on each park as it's made, and one that fails is replaced. What's proved is that none gets past that check, and not that a good park is ever found.
 
 ## What's only tested
-- That the rules allow all the moves that they should, and that each goes the way it says. The solver's counts are also compared with a separate, plain version of the game.
-- Reading what you type, drawing the park, and the words and numbers that are printed.
-- That a park's number always gives the same park, and that the search for a good one ends, with a par of at least 10. It takes about a sixth of a second on average.
+- Reading what you type, that each command does its job, and the exit codes.
+- Drawing the park, and the words and numbers that are printed. Games are checked move by move until every hint and every reply has come up.
+- That the search for a good park ends, and that a park's number always gives the same park. test/parks.py checks 30 numbers. slow/all_parks.sh checks all those below 10,000, and has to be run by hand after a change to how parks or starts are chosen. A search takes about a quarter of a second on average.
+
+The solver's counts are also compared with a separate, plain version of the game.
