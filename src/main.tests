@@ -1,6 +1,7 @@
 // These tests run the real main on a simulated machine.
 import random
 import server/scenarios { run_command }
+import ./graph
 import ./helpers { wandering_move }
 import ./park { Square }
 import ./picture
@@ -26,6 +27,47 @@ test "mistyped and forbidden moves cost nothing" with scenarios {
 
       {scene}
       """
+  })
+}
+
+// Returns the lines that have to leave the game as it is, each with its answer.
+fn harmless_lines(game: Game) -> List<(Text, Text)> {
+  var lines: List<(Text, Text)> = [
+    ("look", narrator.scene(game)),
+    ("", narrator.scene(game)),
+    ("hint", narrator.hint(game)),
+    ("help", narrator.help),
+    ("dance", narrator.not_understood),
+    ("park -1", narrator.not_understood),
+  ]
+  for side in Side.all {
+    for move in graph.moves_of(side) {
+      :refused(reason) = game.position().attempt(game.park(), move) else continue
+      lines.push((command.spelling(move), narrator.refusal(reason)))
+    }
+  }
+
+  lines
+}
+
+test "looking, asking and mistyping change nothing, from the start to the hug" with scenarios {
+  set_time_limit(120s)
+  side = each(Side.all)
+  var game = Game(Puzzle(6), side), lines = List<Text>()
+  var expected = "{narrator.opening(game)}\n"
+  loop {
+    for (line, answer) in harmless_lines(game) {
+      lines.extend([line, "look"])
+      expected.add("{answer}\n{narrator.scene(game)}\n")
+    }
+
+    move = game.hint() else break
+    lines.push(command.spelling(move))
+    expected.add("{play(edit game, move)}\n")
+  }
+
+  with_game(() => {
+    expect transcript("--park 6 --side {side.name}", lines) == expected
   })
 }
 
