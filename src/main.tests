@@ -127,6 +127,29 @@ test "a new game starts just as it would from the command line" with scenarios {
   })
 }
 
+test "play goes on in the new game, and nothing is left of the old one" with scenarios {
+  set_time_limit(120s)
+  (side, other_side, moves) = each(("sulker", "friends", "s w"), ("friends", "sulker", "an as"))
+  (line, number, new_side) = each(
+    ("again", 6, side),
+    ("swap", 6, other_side),
+    ("next", 7, side),
+    ("park 6", 6, side),
+    ("park 7", 7, side),
+  )
+
+  // The sulker's old game ends in a hug, and the friends' is still going.
+  before = moves.words().list()
+
+  // In both parks, the sulker may step east, and so may Abe.
+  after = "look undo hint e ae".words().list()
+  with_game(() => {
+    expect transcript("--park 6 --side {side}", before + [line] + after)
+      == transcript("--park 6 --side {side}", before)
+        + transcript("--park {number} --side {new_side}", after)
+  })
+}
+
 // This also holds a seed to its park, so that a number that's passed on keeps its meaning.
 test "a sulker blunders into a hug, and takes it back" with scenarios {
   with_game(() => {
