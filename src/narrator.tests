@@ -5,6 +5,12 @@ import ./park { Direction }
 import ./puzzle { Puzzle }
 import ./rules { Side }
 
+test "the opening says which side you play" {
+  puzzle = Puzzle(6)
+  expect opening(Game(puzzle, :sulker)).lines()[1].starts_with("You're the sulker.")
+  expect opening(Game(puzzle, :friends)).lines()[1].starts_with("You're Abe and Bea.")
+}
+
 // Reads a hint's words as a player would, without the letters in parentheses.
 fn move_advised(advice: Str) -> Move? {
   if advice == "stand still, and let him take a step" { return :wait }
