@@ -56,6 +56,6 @@ The proofs about play begin once a line has been read as a command, and stop bef
 ## What's only tested
 - Reading what you type, that each command does its job, and the exit codes.
 - Drawing the park, and the words and numbers that are printed. Games are checked move by move until every hint and every reply has come up.
-- That the search for a good park ends, and that a park's number always gives the same park. test/parks.py checks 30 numbers. slow/all_parks.sh checks all those below 10,000, and has to be run by hand after a change to how parks or starts are chosen. A search takes about a quarter of a second on average.
+- That the search for a good park ends, and that a park's number always gives the same park. test/parks.py checks 32 numbers. slow/all_parks.sh checks all those below 10,000, and has to be run by hand after a change to how parks or starts are chosen. A search takes about a quarter of a second on average.
 
 The solver's counts are also compared with a separate, plain version of the game.

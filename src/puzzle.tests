@@ -24,3 +24,14 @@ test "a park that's cut in two is replaced" {
   expect solver.solve(first) is none
   expect Puzzle(1).solution.park != first
 }
+
+// These are the lowest numbers whose first park is just under the limit, and just on it.
+test "a park whose chase is too short is replaced, and one that's just long enough is kept" {
+  set_time_limit(120s)
+  (seed, turns, is_kept) = each((u64(38_768), 19, false), (u64(16_145), 20, true))
+  var rng = random.new(seed)
+  first = solver.solve(Park.random(edit rng)) else panic("this park is in one piece")
+  start = hardest_start(first) else panic("this park has a fair start")
+  expect chase_turns(first, start) == turns
+  expect (Puzzle(seed).solution.park == first.park) == is_kept
+}

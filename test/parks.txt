@@ -27,6 +27,9 @@
 #.~:#../.#.S..#/AB..#../......./.#...#. 13 13 23
 // No chase below park 10,000 is shorter than this one's 21 turns.
 .#.~A../.B.:.#./#..S..#/.....#./.#.#... 11 11 111
+// 16145 keeps a chase of exactly 20 turns, and 38768 rejects one of 19.
+..~A.#./.#:.#../#.S...#/.....#./.B.#... 10 10 16145
+.A.#..#/B~#..#./.:S.#../#..#.../....... 20 20 38768
 // The last random park, and numbers that need the high bits.
 #.#~#../.A.:..#/#.#S.../.....#./.B..... 15 15 9999
 #..#.../.#~:..#/A..S.../B.#..../.#..#.. 15 15 10000
