@@ -4,6 +4,7 @@
 - **Can the sulker stand still?** Here he can't. After two moves the cloud would settle on him, and no hug could ever arrive.
 - **Do both friends move at once?** Here one of them steps, or both wait. That's when the cloud matters: in trials it made a chase up to twice as long, and added only a move or two when both friends stepped.
 - **Can the sulker be left alone for good?** Not here. In every park that was tried, unless trees cut it in two, two friends could force a hug from anywhere. So each side plays against par, which is how long the chase lasts if nobody slips.
+- **Should the game stop as soon as it can't print?** Here, on a full disk, it reads on until `quit` or the end of the input, and only then reports the lost output. It could stop at the first answer that's lost.
 
 ## Rules that must always hold
 1. The cloud is always exactly where the sulker stood two moves earlier.
@@ -22,4 +23,6 @@
 - The friends can't share a square.
 - The computer always makes the same move in the same position.
 - Hints and undos are free, and friends who dawdle are never sent home.
-- The program goes on after a hug, until `quit` or the end of the input. It then exits with 0. A bad option exits with 2, and unreadable input with 1.
+- Case and extra spaces don't matter in a command. An empty line is `look`, and `h`, `u`, `q` and `?` are `hint`, `undo`, `quit` and `help`.
+- `again`, `swap`, `next` and `park` start a new game, even in the same park, and `undo` can't bring the old one back. `next` and `park` keep your side.
+- The program goes on after a hug, until `quit` or the end of the input. It then exits with 0. A bad option exits with 2, unreadable input with 1, lost output with 101, and a closed pipe with 141.
