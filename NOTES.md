@@ -1,10 +1,7 @@
 # Notes
 
 ## Open questions about the spec
-- **Can the sulker stand still?** Here he can't. After two moves the cloud would settle on him, and no hug could ever arrive.
-- **Do both friends move at once?** Here one of them steps, or both wait. That's when the cloud matters: in trials it made a chase up to twice as long, and added only a move or two when both friends stepped.
-- **Can the sulker be left alone for good?** Not here. In every park that was tried, unless trees cut it in two, two friends could force a hug from anywhere. So each side plays against par, which is how long the chase lasts if nobody slips.
-- **Should the game stop as soon as it can't print?** Here, on a full disk, it reads on until `quit` or the end of the input, and only then reports the lost output. It could stop at the first answer that's lost.
+None.
 
 ## Rules that must always hold
 1. The cloud is always exactly where the sulker stood two moves earlier.
@@ -14,6 +11,9 @@
 5. The count of moves to the finish is exact, and a hint is never worse than another move.
 6. The same seed always gives the same park, and a game that can be finished.
 7. A mistyped or forbidden move costs me nothing.
+8. I can win every game with a sunset, on either side, without a lifeline. Played to its end, I win exactly when the slips that I haven't undone cost no more than the spare moves in all.
+9. The computer never promises a hug that sunset could prevent, and no move is played after sunset.
+10. I never get more lifelines in a game than its level gives.
 
 ## Other rules that a player would notice
 - A park is 7 by 5 with seven trees. Its number is from 0 to 2^64 - 1, and `next` goes from the last to 0. A random one is below 10,000.
@@ -22,7 +22,13 @@
 - The cloud may drift over a friend, who may stay or leave. That's no shelter for the sulker: stepping onto a friend is a hug, even under the cloud.
 - The friends can't share a square.
 - The computer always makes the same move in the same position.
-- Hints and undos are free, and friends who dawdle are never sent home.
+- Only sunset saves the sulker: in every park, the friends can force a hug from anywhere.
+- A refused move, hint or undo, or an undo with nothing to take back, counts for nothing. A repeated hint stays free after it, the game can still be perfect, and it doesn't make leaving the game a loss.
+- A hint after an undo spends a lifeline, even in a position that had a hint before.
+- A slip is a move that costs at least one move, and not just any that differs from the hint.
+- A practice game is never lost, so its review marks no slip.
+- `level` with no name, or with more than one, lists the levels as an unknown one does.
 - Case and extra spaces don't matter in a command. An empty line is `look`, and `h`, `u`, `q` and `?` are `hint`, `undo`, `quit` and `help`.
-- `again`, `swap`, `next` and `park` start a new game, even in the same park, and `undo` can't bring the old one back. `next` and `park` keep your side.
-- The program goes on after a hug, until `quit` or the end of the input. It then exits with 0. A bad option exits with 2, unreadable input with 1, lost output with 101, and a closed pipe with 141.
+- `again`, `swap`, `next`, `park` and `level` start a new game, even in the same park or at the same level, and `undo` can't bring the old one back. `next` and `park` keep your side.
+- The program goes on after a game ends, until `quit` or the end of the input. It then exits with 0. A bad option exits with 2, unreadable input with 1, lost output with 101, and a closed pipe with 141.
+- Lost output may not be reported until `quit` or the end of the input.
