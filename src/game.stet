@@ -2,11 +2,16 @@
 // turn together with the computer's reply.
 import ./park { Park }
 import ./puzzle { Puzzle }
-import ./rules { Move, Position, Side, leads_to }
+import ./rules { Move, Position, Refusal, Side, leads_to }
 import ./solver { Solution, hug_within }
 
 // The history has the start, and then the position after each turn.
-pub type Game { pub readonly puzzle: Puzzle, pub readonly side: Side, history: List<Position> }
+pub type Game {
+  pub readonly puzzle: Puzzle,
+  pub readonly side: Side,
+  history: List<Position>,
+  pub readonly was_helped: Bool = false,  // The player has had a hint, or taken a move back.
+}
   claim is_played_out(@puzzle.solution, @side, @history)
   claim @history.size % 2 == 1 or @history[@history.size - 1].is_hug()
   claim @history[0] == Position { ..@puzzle.start, turn: @side }
@@ -26,7 +31,7 @@ spec fn is_played_out(solution: Solution, side: Side, history: [Position]) -> Bo
 
 pub fn Game.new(take puzzle: Puzzle, side: Side) -> Game {
   claim identical(result.puzzle, old puzzle) and result.side == side
-  claim result.moves_made() == 0 and not result.is_over()
+  claim result.moves_made() == 0 and not result.is_over() and not result.was_helped
 
   // Both sides start on the puzzle's squares, and the player goes first.
   claim result.position() == Position { ..(old puzzle).start, turn: side }
@@ -76,11 +81,23 @@ fn Game.moves_from(self, position: Position) -> Int {
   @puzzle.solution.turns_left(position).ceil_div(2)
 }
 
-// Returns none once the game is over.
+// Says whether a slip still stands. The computer never gives back what one cost.
+pub fn Game.has_slipped(self) -> Bool { @moves_made() + @moves_left() != @par() }
+
+pub fn Game.is_perfect(self) -> Bool { not @has_slipped() and not @was_helped }
+
+// Returns what a hint would say, or none once the game is over. The player has to `ask_for_hint`.
 pub fn Game.hint(self) -> Move? {
   claim (result is none) == @is_over()
 
   if @is_over() { none } else { @puzzle.solution.best_move(@position()) }
+}
+
+// Gives the player a hint, or fails with a Refusal.
+pub fn Game.ask_for_hint(edit self) -> Move {
+  move = @hint() else fail Refusal.already_hugged
+  @was_helped = true
+  move
 }
 
 // Makes the player's move and returns the computer's reply, or none if the move ended in a hug. It
@@ -158,6 +175,7 @@ pub fn Game.undo(edit self) -> Bool {
   claim identical(@puzzle, old @puzzle) and @side == old @side and @par() == (old self).par()
 
   if @moves_made() == 0 { return false }
+  @was_helped = true
   @history.truncate(2 * @moves_made() - 1)
   true
 }

@@ -45,7 +45,7 @@ fn converse(take game: Game) {
 
     answer: Text = match wanted {
       :move(move) => play(edit game, move)
-      :hint => narrator.hint(game)
+      :hint => hint(edit game)
       :undo => if game.undo() { narrator.scene(game) } else { narrator.nothing_to_undo }
       :again => begin(edit game, game.puzzle, game.side)
       :swap => begin(edit game, game.puzzle, game.side.other())
@@ -69,4 +69,9 @@ fn play(edit game: Game, move: Move) -> Text {
   at_best = game.moves_left() - 1
   reply = game.play(move) catch reason { return narrator.refusal(reason) }
   narrator.after_move(game, reply, (game.moves_left() - at_best).abs())
+}
+
+fn hint(edit game: Game) -> Text {
+  move = game.ask_for_hint() catch reason { return narrator.refusal(reason) }
+  narrator.hint(move)
 }

@@ -16,6 +16,19 @@ fn transcript(arguments: Str, lines: [Str]) -> Text {
   run.stdout
 }
 
+// Plays the stages in one run, and returns the opening and then what each stage printed. A stage is
+// one command such as "level hard", or any number of one-word commands.
+fn printed_by(arguments: Str, stages: [Str]) -> List<Text> {
+  var lines = List<Str>()
+  for stage in stages {
+    lines.push("---")  // The answer to this shows where the stage begins.
+    if stage.starts_with("level ") { lines.push(stage) } else { lines.extend(stage.words().list()) }
+  }
+
+  printed = transcript(arguments, lines)
+  printed.split_text("{narrator.not_understood}\n").map(part => "{part}")
+}
+
 test "mistyped and forbidden moves cost nothing" with scenarios {
   with_game(() => {
     opening = transcript("--park 3", [])
@@ -32,10 +45,11 @@ test "mistyped and forbidden moves cost nothing" with scenarios {
 
 // Returns the lines that have to leave the game as it is, each with its answer.
 fn harmless_lines(game: Game) -> List<(Text, Text)> {
+  advice = game.hint().map(move => narrator.hint(move)) else "The hug has been delivered."
   var lines: List<(Text, Text)> = [
     ("look", narrator.scene(game)),
     ("", narrator.scene(game)),
-    ("hint", narrator.hint(game)),
+    ("hint", advice),
     ("help", narrator.help),
     ("dance", narrator.not_understood),
     ("park -1", narrator.not_understood),
@@ -61,7 +75,7 @@ test "looking, asking and mistyping change nothing, from the start to the hug" w
       expected.add("{answer}\n{narrator.scene(game)}\n")
     }
 
-    move = game.hint() else break
+    move = game.ask_for_hint() catch _ { break }
     lines.push(command.spelling(move))
     expected.add("{play(edit game, move)}\n")
   }
@@ -280,7 +294,8 @@ fn check_caption(caption: Str, game: Game) {
     :sulker => "HUG! {friend} throws both arms around the sulker.\nThat took {made} move"
   })
 
-  expect caption.contains("par is {par}.") and caption.contains("A perfect") == (made == par)
+  expect caption.contains("par is {par}.")
+  expect caption.contains("A perfect") == (made == par and not game.was_helped)
 }
 
 // Plays a move and checks all that's printed. Returns the words for the reply, if there was one.
@@ -321,4 +336,22 @@ test "what's printed after a move is what happened" {
 
   // Every reply came up: two kinds of step in four directions, and the friends' wait.
   expect replies.size == if side == :sulker { 9 } else { 8 }
+}
+
+test "a hint or an undo keeps a game at par from being perfect" with scenarios {
+  (before, after) =
+    each(("hint", "look"), ("e undo", "look"), ("s w undo undo", "look"), ("look", "undo s"))
+  with_game(() => {
+    printed = printed_by("--park 6", [before, "e e e e s n s n s n w n w s", after])
+    expect printed[3].contains(
+      "That took 14 moves, and par is 14. Well played, with a little help.\n"
+    )
+  })
+}
+
+test "help that wasn't given, or was given in another game, leaves a game perfect" with scenarios {
+  with_game(() => {
+    printed = printed_by("--park 6", ["hint again undo e e e e s n s n s n w n w s", "hint look"])
+    expect printed[2].contains("A perfect sulk!")
+  })
 }

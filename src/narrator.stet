@@ -13,6 +13,7 @@ pub const help = """
     But then they can close his ways out, and he still has to step.
     It's a hug when he and a friend share a square: @.
     Par is how many moves the chase lasts if nobody slips.
+    A game is perfect if it had no slip, hint or undo.
 
   n, e, s, w    step as the sulker (or north, up and so on)
   a n, b w      step as Abe or Bea (or just an, bw)
@@ -67,8 +68,7 @@ pub fn after_move(game: Game, reply: Move?, slip: Int) -> Text {
   story + scene(game)
 }
 
-pub fn hint(game: Game) -> Text {
-  move = game.hint() else return refusal(:already_hugged)
+pub fn hint(move: Move) -> Text {
   advice: Text = match move {
     :wait => "stand still, and let him take a step"
     :step(:sulker, way) => "go {way.name}"
@@ -116,7 +116,8 @@ fn ending(game: Game) -> Text {
 }
 
 fn verdict(game: Game) -> Str {
-  match (game.side, game.moves_made() == game.par()) {
+  if game.was_helped and not game.has_slipped() { return "Well played, with a little help." }
+  match (game.side, game.is_perfect()) {
     (:sulker, true) => "A perfect sulk! You almost feel better."
     (:sulker, false) => "You had more sulk left in you."
     (:friends, true) => "A perfect hug! He very nearly smiles."

@@ -27,6 +27,6 @@ for park in [1, 2, 18, 2**64 - 1]:
 
             par = len(counts)
             assert counts == list(range(par, 0, -1)), counts
-            read_until(game, rf"That took {par} moves, and par is {par}\. A perfect")
+            read_until(game, rf"That took {par} moves, and par is {par}\. Well played, with a little help\.$")
             game.communicate("quit\n")
             assert game.returncode == 0
