@@ -1,8 +1,21 @@
 // Reads the lines that the player types.
+import ./level { Level }
 import ./park { Direction }
 import ./rules { Move, Person }
 
-pub type Command = move(Move) | hint | undo | again | swap | next | park(u64) | look | help | quit
+pub type Command =
+  | move(Move)
+  | hint
+  | undo
+  | again
+  | swap
+  | next
+  | park(u64)
+  | level(Level)
+  | list_levels
+  | look
+  | help
+  | quit
 
 // Returns none if the line makes no sense. Case and extra spaces don't matter.
 pub fn parse(line: Str) -> Command? {
@@ -15,6 +28,8 @@ pub fn parse(line: Str) -> Command? {
     ["swap"] => :swap
     ["next"] => :next
     ["park", number] => :park(try number.to_u64())
+    ["level", name] if Level.from_name(name) is some(level) => :level(level)
+    ["level", ..] => :list_levels
     ["help" | "?"] => :help
     ["quit" | "q"] => :quit
     ["wait"] => :move(:wait)

@@ -50,3 +50,9 @@ test "every word for a direction works, for everyone" {
     for name in ["b", "b ", "bea "] { expect parse("{name}{word}") == :move(:step(:bea, way)) }
   }
 }
+
+test "a level is chosen by its name, and anything else lists the levels" {
+  level = each(Level.all)
+  expect parse(" Level  {level.name.upper_ascii()}") == :level(level)
+  expect parse(each("level", "level silly", "level easy hard")) == :list_levels
+}

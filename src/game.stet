@@ -1,5 +1,6 @@
 // One chase, between the player and the computer. The player goes first, and a move is the player's
 // turn together with the computer's reply.
+import ./level { Level }
 import ./park { Park }
 import ./puzzle { Puzzle }
 import ./rules { Move, Position, Refusal, Side, leads_to }
@@ -9,6 +10,7 @@ import ./solver { Solution, hug_within }
 pub type Game {
   pub readonly puzzle: Puzzle,
   pub readonly side: Side,
+  pub readonly level: Level,
   history: List<Position>,
   pub readonly was_helped: Bool = false,  // The player has had a hint, or taken a move back.
 }
@@ -29,8 +31,8 @@ spec fn is_played_out(solution: Solution, side: Side, history: [Position]) -> Bo
     }
 }
 
-pub fn Game.new(take puzzle: Puzzle, side: Side) -> Game {
-  claim identical(result.puzzle, old puzzle) and result.side == side
+pub fn Game.new(take puzzle: Puzzle, side: Side, level: Level = :practice) -> Game {
+  claim identical(result.puzzle, old puzzle) and result.side == side and result.level == level
   claim result.moves_made() == 0 and not result.is_over() and not result.was_helped
 
   // Both sides start on the puzzle's squares, and the player goes first.
@@ -38,7 +40,7 @@ pub fn Game.new(take puzzle: Puzzle, side: Side) -> Game {
   claim result.moves_left() == result.par()
 
   start = Position { ..puzzle.start, turn: side }
-  Game { puzzle, side, history: [start] }
+  Game { puzzle, side, level, history: [start] }
 }
 
 pub fn Game.park(self) -> Park { @puzzle.solution.park }

@@ -5,6 +5,7 @@ import cli
 import io
 import ./command
 import ./game { Game }
+import ./level { Level }
 import ./narrator
 import ./puzzle { Puzzle }
 import ./rules { Move, Side }
@@ -14,16 +15,18 @@ const random_park_count = 10_000
 
 // Leave Me and My Cloud: dodge a hug, or deliver one. Type help in the game for the rules.
 data Options {
-  side: Side = :sulker,  // the side that you play
-  park: u64?,            // the park's number, or else a random one
+  side: Side = :sulker,      // the side that you play
+  park: u64?,                // the park's number, or else a random one
+  level: Level = :practice,  // how hard it is to win; practice has no sunset
 }
 
-Options is cli.Cli { side as "--side", park as "--park N" }
+Options is cli.Cli { side as "--side", park as "--park N", level as "--level" }
 
 fn main() -> u8 {
   options = cli.read<Options>("cloud") catch e { return cli.report(e) }
   seed = options.park else random_park_number()
-  converse(Game(Puzzle(seed), options.side)) catch e { return io.report(1, "cloud: {e}") }
+  first = Game(Puzzle(seed), options.side, options.level)
+  converse(first) catch e { return io.report(1, "cloud: {e}") }
   0
 }
 
@@ -47,10 +50,12 @@ fn converse(take game: Game) {
       :move(move) => play(edit game, move)
       :hint => hint(edit game)
       :undo => if game.undo() { narrator.scene(game) } else { narrator.nothing_to_undo }
-      :again => begin(edit game, game.puzzle, game.side)
-      :swap => begin(edit game, game.puzzle, game.side.other())
-      :next => begin(edit game, game.puzzle.next(), game.side)
-      :park(seed) => begin(edit game, Puzzle(seed), game.side)
+      :again => begin(edit game, game.puzzle, game.side, game.level)
+      :swap => begin(edit game, game.puzzle, game.side.other(), game.level)
+      :next => begin(edit game, game.puzzle.next(), game.side, game.level)
+      :park(seed) => begin(edit game, Puzzle(seed), game.side, game.level)
+      :level(level) => begin(edit game, game.puzzle, game.side, level)
+      :list_levels => narrator.levels()
       :look => narrator.scene(game)
       :help => narrator.help
       :quit => return
@@ -60,8 +65,8 @@ fn converse(take game: Game) {
   }
 }
 
-fn begin(edit game: Game, take puzzle: Puzzle, side: Side) -> Text {
-  game = Game(puzzle, side)
+fn begin(edit game: Game, take puzzle: Puzzle, side: Side, level: Level) -> Text {
+  game = Game(puzzle, side, level)
   narrator.opening(game)
 }
 

@@ -53,6 +53,7 @@ fn harmless_lines(game: Game) -> List<(Text, Text)> {
     ("help", narrator.help),
     ("dance", narrator.not_understood),
     ("park -1", narrator.not_understood),
+    ("level silly", narrator.levels()),
   ]
   for side in Side.all {
     for move in graph.moves_of(side) {
@@ -118,7 +119,8 @@ test "a random park has a number below 10,000, which gives the same park again" 
 
 test "a bad option is refused" with scenarios {
   with_game(() => {
-    for arguments in ["--side cloud", "--park -1", "--park 18446744073709551616", "extra"] {
+    bad = ["--side cloud", "--level silly", "--park -1", "--park 18446744073709551616", "extra"]
+    for arguments in bad {
       run = run_command(arguments)
       expect run.exit_code == 2 and run.stdout == ""
     }
@@ -171,6 +173,8 @@ test "a sulker blunders into a hug, and takes it back" with scenarios {
       Leave Me and My Cloud, park 6. Type help for the rules.
       You're the sulker. Keep moving, and put off the hug for as long as you can.
       The friends won't walk under your cloud, which trails two moves behind you.
+      The level is practice.
+      To change the level, type level and one of: practice, easy, medium, hard.
 
       +---------------------+
       |###(~) : ### .  . ###|   S   the sulker
@@ -353,5 +357,21 @@ test "help that wasn't given, or was given in another game, leaves a game perfec
   with_game(() => {
     printed = printed_by("--park 6", ["hint again undo e e e e s n s n s n w n w s", "hint look"])
     expect printed[2].contains("A perfect sulk!")
+  })
+}
+
+test "level keeps the park and the side, and other new games keep the level" with scenarios {
+  set_time_limit(120s)
+  (line, arguments) = each(
+    ("level easy", "--park 6 --side friends --level easy"),
+    ("level practice", "--park 6 --side friends"),
+    ("again", "--park 6 --side friends --level hard"),
+    ("swap", "--park 6 --level hard"),
+    ("next", "--park 7 --side friends --level hard"),
+    ("park 3", "--park 3 --side friends --level hard"),
+  )
+  with_game(() => {
+    expect transcript("--park 6 --side friends --level hard", ["ae", line, "undo", "look"])
+      .ends_with(transcript(arguments, ["undo", "look"]))
   })
 }

@@ -1,6 +1,7 @@
 // Everything that the game says.
 import ./command
 import ./game { Game }
+import ./level { Level }
 import ./picture
 import ./rules { Move, Position, Refusal }
 
@@ -22,6 +23,7 @@ pub const help = """
   undo          take back a move (or just u)
   again, swap   start this park over, on the same side or the other
   next, park 7  go to the next park, or to any other
+  level easy    start over at a level: practice, easy, medium or hard
   look          show the park again
   quit          go home
   """
@@ -51,7 +53,17 @@ pub fn opening(game: Game) -> Text {
       """
   }
 
-  "Leave Me and My Cloud, park {game.puzzle.seed}. Type help for the rules.\n{goal}\n{scene(game)}"
+  """
+    Leave Me and My Cloud, park {game.puzzle.seed}. Type help for the rules.
+    {goal}
+    The level is {game.level.name}.
+    {levels()}
+    {scene(game)}
+    """
+}
+
+pub fn levels() -> Text {
+  "To change the level, type level and one of: {Level.all.map(level => level.name).join(", ")}."
 }
 
 // Shows the park, and then the count or the result.
