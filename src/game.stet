@@ -45,12 +45,12 @@ pub fn Game.new(take puzzle: Puzzle, side: Side, level: Level = :practice) -> Ga
 
 pub fn Game.park(self) -> Park { @puzzle.solution.park }
 pub fn Game.position(self) -> Position { @history[@history.size - 1] }
-pub fn Game.is_over(self) -> Bool { @position().is_hug() }
+pub fn Game.is_over(self) -> Bool { @position().is_hug() or @daylight() == 0 }
 pub fn Game.moves_made(self) -> Int { @history.size / 2 }
 
 // Counts the moves to the hug if both sides play their best from here.
 pub fn Game.moves_left(self) -> Int {
-  claim result >= 0 and (result == 0) == @is_over()
+  claim result >= 0 and (result == 0) == @position().is_hug()
 
   // The friends can force a hug within that many moves, and not within fewer.
   claim hug_within(@park(), @position(), 2 * result)
@@ -83,6 +83,30 @@ fn Game.moves_from(self, position: Position) -> Int {
   @puzzle.solution.turns_left(position).ceil_div(2)
 }
 
+// Returns the move after which the sun sets, or none in practice.
+pub fn Game.sunset(self) -> Int? {
+  spare = try @level.spare_moves
+  match @side {
+    :sulker => @par() - 1 - spare
+    :friends => @par() + spare
+  }
+}
+
+// Counts the moves until sunset.
+pub fn Game.daylight(self) -> Int? { (try @sunset()) - @moves_made() }
+
+// Says whether the friends can force a hug before they have to go home.
+pub fn Game.can_hug_in_time(self) -> Bool {
+  daylight = @daylight() else return true
+  @moves_left() <= daylight
+}
+
+// Returns none until the game is over. Nobody wins in practice.
+pub fn Game.winner(self) -> Side? {
+  if @level == :practice or not @is_over() { return none }
+  if @position().is_hug() { :friends } else { :sulker }
+}
+
 // Says whether a slip still stands. The computer never gives back what one cost.
 pub fn Game.has_slipped(self) -> Bool { @moves_made() + @moves_left() != @par() }
 
@@ -97,16 +121,18 @@ pub fn Game.hint(self) -> Move? {
 
 // Gives the player a hint, or fails with a Refusal.
 pub fn Game.ask_for_hint(edit self) -> Move {
+  if @winner() is not none { fail Refusal.result_is_final }
   move = @hint() else fail Refusal.already_hugged
   @was_helped = true
   move
 }
 
 // Makes the player's move and returns the computer's reply, or none if the move ended in a hug. It
-// fails with a Refusal if the rules forbid the move.
+// fails with a Refusal if the game is over or the rules forbid the move.
 pub fn Game.play(edit self, move: Move) -> Move? {
   // Only a forbidden move is refused, and it costs nothing. Any other is made as it was given.
-  claim fails == ((old self).position().attempt(@park(), move) is :refused(_))
+  claim fails
+    == ((old self).is_over() or (old self).position().attempt(@park(), move) is :refused(_))
   claim if fails { identical(self, old self) }
   claim if succeeds { @moves_made() == (old self).moves_made() + 1 }
   claim if succeeds {
@@ -119,7 +145,7 @@ pub fn Game.play(edit self, move: Move) -> Move? {
     match result {
       some(reply) => @history[@history.size - 2].attempt(@park(), reply) == :allowed(@position())
         and @history.size == (old @history).size + 2
-      none => @is_over() and @history.size == (old @history).size + 1
+      none => @position().is_hug() and @history.size == (old @history).size + 1
     }
   }
 
@@ -130,6 +156,7 @@ pub fn Game.play(edit self, move: Move) -> Move? {
   claim if succeeds and @side == :friends { @moves_left() >= (old self).moves_left() - 1 }
   claim if move == (old self).hint() { succeeds and @moves_left() == (old self).moves_left() - 1 }
 
+  if @winner() is not none { fail Refusal.result_is_final }
   solution = @puzzle.solution
   before = @position()
   moved = match before.attempt(solution.park, move) {
@@ -169,13 +196,19 @@ pub fn Game.play(edit self, move: Move) -> Move? {
   reply
 }
 
-// Takes back the last move, or returns false if none has been made.
+// Takes back the last move, or returns false if none has been made. It may fail with a Refusal.
 pub fn Game.undo(edit self) -> Bool {
-  claim result == ((old self).moves_made() > 0)
-  claim @moves_made() == max((old self).moves_made() - 1, 0)
-  claim @history.is_prefix_of(old @history) and @position().turn == @side
+  claim fails == ((old self).winner() is not none)
+  claim if fails { identical(self, old self) }
+  claim if succeeds { result == ((old self).moves_made() > 0) }
+  claim if succeeds { @moves_made() == max((old self).moves_made() - 1, 0) }
+  claim if succeeds {
+    @history.is_prefix_of(old @history) and @position().turn == @side
+  }
+
   claim identical(@puzzle, old @puzzle) and @side == old @side and @par() == (old self).par()
 
+  if @winner() is not none { fail Refusal.result_is_final }
   if @moves_made() == 0 { return false }
   @was_helped = true
   @history.truncate(2 * @moves_made() - 1)

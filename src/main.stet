@@ -36,8 +36,8 @@ fn random_park_number() -> u64 {
   u64(Random.below(random_park_count))
 }
 
-// Answers each line, until the player quits or the input ends.
-fn converse(take game: Game) {
+// Answers each line, until the player quits or the input ends. A refusal must never end it.
+fn converse(take game: Game) fails io.Error {
   Console.print(narrator.opening(game))
   var input = io.stdin()
   while input.read_line() is some(line) {
@@ -49,7 +49,7 @@ fn converse(take game: Game) {
     answer: Text = match wanted {
       :move(move) => play(edit game, move)
       :hint => hint(edit game)
-      :undo => if game.undo() { narrator.scene(game) } else { narrator.nothing_to_undo }
+      :undo => undo(edit game)
       :again => begin(edit game, game.puzzle, game.side, game.level)
       :swap => begin(edit game, game.puzzle, game.side.other(), game.level)
       :next => begin(edit game, game.puzzle.next(), game.side, game.level)
@@ -79,4 +79,9 @@ fn play(edit game: Game, move: Move) -> Text {
 fn hint(edit game: Game) -> Text {
   move = game.ask_for_hint() catch reason { return narrator.refusal(reason) }
   narrator.hint(move)
+}
+
+fn undo(edit game: Game) -> Text {
+  was_undone = game.undo() catch reason { return narrator.refusal(reason) }
+  if was_undone { narrator.scene(game) } else { narrator.nothing_to_undo }
 }

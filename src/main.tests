@@ -375,3 +375,64 @@ test "level keeps the park and the side, and other new games keep the level" wit
       .ends_with(transcript(arguments, ["undo", "look"]))
   })
 }
+
+const is_final = "The game is over, and the result is final.\n"
+
+test "a sulker who never slips wins at hard" with scenarios {
+  with_game(() => {
+    printed = printed_by("--park 6 --level hard", ["e e e e s n s n s n w n w", "w undo hint"])
+    expect printed[0].contains("The level is hard.")
+    expect printed[0].contains("You can last until sunset.\n13 moves until sunset.\nMove 1,")
+    expect printed[1].contains("\n1 move until sunset")
+    expect printed[1].ends_with("""
+      SUNSET! Abe and Bea wave, and go home for supper.
+      Alone at last, the sulker watches his cloud turn pink, and smiles.
+      That took 13 moves, and par is 14. A perfect sulk! You almost feel better.
+      You win!
+      What now? (again, swap, next, quit)
+
+      """)
+    expect printed[2] == is_final.repeat(3)
+    expect not printed.join("").contains("promise")
+  })
+}
+
+test "a sulker who slips once at hard is hugged on the last move" with scenarios {
+  with_game(() => {
+    printed = printed_by("--park 6 --level hard", ["e w", "e e e n s e w e w n w"])
+    expect printed[1].contains("\"A hug within 11 moves, we promise!\"\n11 moves until sunset")
+    expect printed[2].contains("throws both arms around the sulker.\nThat took 13 moves")
+    expect printed[2].contains("You had more sulk left in you.\nYou lose.")
+  })
+}
+
+test "a sulker at medium survives a small slip, but not a blunder" with scenarios {
+  with_game(() => {
+    printed =
+      printed_by("--park 6 --level medium", ["e w e e e n s e w e w", "again e w s", "undo"])
+    expect printed[1].contains("SUNSET!") and not printed[..2].join("").contains("promise")
+    expect printed[1].contains(
+      "11 moves, and par is 14. They gained on you, but not enough.\nYou win!"
+    )
+    expect printed[2].contains("straight into Abe's arms.") and printed[2].contains("You lose.")
+    expect printed[3] == is_final
+  })
+}
+
+test "a slip that the friends can afford at medium loses at hard" with scenarios {
+  with_game(() => {
+    printed = printed_by("--park 6 --side friends --level medium", [
+      "ae wait",
+      "ae ae ae ae bn be be be ae an aw an bn",
+      "level hard",
+      "ae wait",
+      "ae ae ae ae bn be be be ae an aw",
+    ])
+    expect printed[1].contains("That cost you 2 moves.")
+    expect printed[1].contains("hug him in 13 moves, and no sooner.\n13 moves until sunset")
+    expect printed[2].contains("That took 15 moves, and par is 13. Damp, but delivered.\nYou win!")
+    expect printed[4].contains("The sulker can last until sunset.\n11 moves until sunset")
+    expect printed[5].contains("SUNSET!")
+    expect printed[5].contains("par is 13. The hug will keep until tomorrow.\nYou lose.")
+  })
+}

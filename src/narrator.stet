@@ -16,6 +16,14 @@ pub const help = """
     Par is how many moves the chase lasts if nobody slips.
     A game is perfect if it had no slip, hint or undo.
 
+  Practice has no winner. At any other level, the friends go home at sunset.
+    They win with a hug by then, and otherwise the sulker wins.
+    If you're the sulker, the sun sets after move par - 1 - spare.
+    If you're the friends, it sets after move par + spare.
+    So you win if your slips cost no more than your spare moves in all.
+    You have 4 spare moves at easy, 2 at medium and none at hard.
+    A move includes the computer's reply, and the result is final.
+
   n, e, s, w    step as the sulker (or north, up and so on)
   a n, b w      step as Abe or Bea (or just an, bw)
   wait          keep both friends still
@@ -39,6 +47,7 @@ pub table refusal(reason: Refusal) -> Str {
   :tree             => "A tree is in the way."
   :cloud            => "The friends won't walk under the cloud."
   :other_friend     => "The other friend is standing there."
+  :result_is_final  => "The game is over, and the result is final."
 }
 
 pub fn opening(game: Game) -> Text {
@@ -103,36 +112,66 @@ fn describe(move: Move, after: Position) -> Text {
 }
 
 fn prompt(game: Game) -> Text {
+  question = match game.side {
+    :sulker => "Which way? (n, e, s, w)"
+    :friends => "Who steps where? (a n, b w, wait)"
+  }
+
+  "{outlook(game)}\n{allowance(game)}Move {game.moves_made() + 1}, par {game.par()}. {question}"
+}
+
+fn outlook(game: Game) -> Text {
   left = moves(game.moves_left())
-  score = "Move {game.moves_made() + 1}, par {game.par()}."
-  match game.side {
-    :sulker => "\"A hug within {left}, we promise!\"\n{score} Which way? (n, e, s, w)"
-    :friends =>
-      "You can hug him in {left}, and no sooner.\n{score} Who steps where? (a n, b w, wait)"
+  match (game.side, game.can_hug_in_time()) {
+    (:sulker, true) => "\"A hug within {left}, we promise!\""
+    (:sulker, false) => "You can last until sunset."
+    (:friends, true) => "You can hug him in {left}, and no sooner."
+    (:friends, false) => "The sulker can last until sunset."
   }
 }
 
+// Returns a line that says what the player has left, or nothing in practice.
+fn allowance(game: Game) -> Text {
+  daylight = game.daylight() else return ""
+  "{moves(daylight)} until sunset.\n"
+}
+
 fn ending(game: Game) -> Text {
-  hug = game.position()
-  friend = if hug.sulker == hug.abe { "Abe" } else { "Bea" }
-  how = match hug.turn.other() {
-    :sulker => "The sulker walks straight into {friend}'s arms."
-    :friends => "{friend} throws both arms around the sulker."
-  }
+  tally = "That took {moves(game.moves_made())}, and par is {game.par()}. {verdict(game)}"
+  winner = game.winner()
+    else return "{finale(game.position())}\n{tally}\nWhat now? (undo, again, swap, next, quit)"
 
   """
-    HUG! {how}
-    That took {moves(game.moves_made())}, and par is {game.par()}. {verdict(game)}
-    What now? (undo, again, swap, next, quit)
+    {finale(game.position())}
+    {tally}
+    {if winner == game.side { "You win!" } else { "You lose." }}
+    What now? (again, swap, next, quit)
     """
+}
+
+fn finale(last: Position) -> Text {
+  if not last.is_hug() {
+    return """
+      SUNSET! Abe and Bea wave, and go home for supper.
+      Alone at last, the sulker watches his cloud turn pink, and smiles.
+      """
+  }
+
+  friend = if last.sulker == last.abe { "Abe" } else { "Bea" }
+  match last.turn.other() {
+    :sulker => "HUG! The sulker walks straight into {friend}'s arms."
+    :friends => "HUG! {friend} throws both arms around the sulker."
+  }
 }
 
 fn verdict(game: Game) -> Str {
   if game.was_helped and not game.has_slipped() { return "Well played, with a little help." }
   match (game.side, game.is_perfect()) {
     (:sulker, true) => "A perfect sulk! You almost feel better."
+    (:sulker, false) if game.winner() == :sulker => "They gained on you, but not enough."
     (:sulker, false) => "You had more sulk left in you."
     (:friends, true) => "A perfect hug! He very nearly smiles."
+    (:friends, false) if game.winner() == :sulker => "The hug will keep until tomorrow."
     (:friends, false) => "Damp, but delivered."
   }
 }

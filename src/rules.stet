@@ -32,6 +32,8 @@ pub type Refusal =
   | tree
   | cloud
   | other_friend
+  // The rest come from a game's level, and not from its position.
+  | result_is_final
 
 pub type Outcome = allowed(Position) | refused(Refusal)
 
