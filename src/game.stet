@@ -12,6 +12,8 @@ pub type Game {
   pub readonly side: Side,
   pub readonly level: Level,
   history: List<Position>,
+  pub readonly lifelines: u8?,  // Those that are left, or none in practice, which has no limit.
+  has_hint: Bool = false,  // A hint has been given since the last move or undo.
   pub readonly was_helped: Bool = false,  // The player has had a hint, or taken a move back.
 }
   claim is_played_out(@puzzle.solution, @side, @history)
@@ -40,7 +42,7 @@ pub fn Game.new(take puzzle: Puzzle, side: Side, level: Level = :practice) -> Ga
   claim result.moves_left() == result.par()
 
   start = Position { ..puzzle.start, turn: side }
-  Game { puzzle, side, level, history: [start] }
+  Game { puzzle, side, level, history: [start], lifelines: level.lifelines }
 }
 
 pub fn Game.park(self) -> Park { @puzzle.solution.park }
@@ -119,12 +121,22 @@ pub fn Game.hint(self) -> Move? {
   if @is_over() { none } else { @puzzle.solution.best_move(@position()) }
 }
 
-// Gives the player a hint, or fails with a Refusal.
+// Gives the player a hint for a lifeline, or repeats one for nothing. It may fail with a Refusal.
 pub fn Game.ask_for_hint(edit self) -> Move {
   if @winner() is not none { fail Refusal.result_is_final }
   move = @hint() else fail Refusal.already_hugged
-  @was_helped = true
+  if not @has_hint { @spend_lifeline() }
+  @has_hint = true
   move
+}
+
+fn Game.spend_lifeline(edit self) {
+  if @lifelines is some(left) {
+    if left == 0 { fail Refusal.no_lifelines }
+    @lifelines = left - 1
+  }
+
+  @was_helped = true
 }
 
 // Makes the player's move and returns the computer's reply, or none if the move ended in a hug. It
@@ -178,6 +190,7 @@ pub fn Game.play(edit self, move: Move) -> Move? {
     solution.turns_left(moved),
     solution.turns_left(before) - 1,
   )
+  @has_hint = false
   if moved.is_hug() {
     @history.push(moved)
     return none
@@ -196,7 +209,8 @@ pub fn Game.play(edit self, move: Move) -> Move? {
   reply
 }
 
-// Takes back the last move, or returns false if none has been made. It may fail with a Refusal.
+// Takes back the last move for a lifeline, or returns false if none has been made. It may fail with
+// a Refusal.
 pub fn Game.undo(edit self) -> Bool {
   claim fails == ((old self).winner() is not none)
   claim if fails { identical(self, old self) }
@@ -210,7 +224,8 @@ pub fn Game.undo(edit self) -> Bool {
 
   if @winner() is not none { fail Refusal.result_is_final }
   if @moves_made() == 0 { return false }
-  @was_helped = true
+  @spend_lifeline()
+  @has_hint = false
   @history.truncate(2 * @moves_made() - 1)
   true
 }

@@ -78,7 +78,7 @@ fn play(edit game: Game, move: Move) -> Text {
 
 fn hint(edit game: Game) -> Text {
   move = game.ask_for_hint() catch reason { return narrator.refusal(reason) }
-  narrator.hint(move)
+  narrator.hint(game, move)
 }
 
 fn undo(edit game: Game) -> Text {

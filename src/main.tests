@@ -45,7 +45,7 @@ test "mistyped and forbidden moves cost nothing" with scenarios {
 
 // Returns the lines that have to leave the game as it is, each with its answer.
 fn harmless_lines(game: Game) -> List<(Text, Text)> {
-  advice = game.hint().map(move => narrator.hint(move)) else "The hug has been delivered."
+  advice = game.hint().map(move => narrator.hint(game, move)) else "The hug has been delivered."
   var lines: List<(Text, Text)> = [
     ("look", narrator.scene(game)),
     ("", narrator.scene(game)),
@@ -377,12 +377,14 @@ test "level keeps the park and the side, and other new games keep the level" wit
 }
 
 const is_final = "The game is over, and the result is final.\n"
+const none_left = "You have no lifelines left.\n"
 
 test "a sulker who never slips wins at hard" with scenarios {
   with_game(() => {
-    printed = printed_by("--park 6 --level hard", ["e e e e s n s n s n w n w", "w undo hint"])
+    printed = printed_by("--park 6 --level hard", ["hint e e e e s n s n s n w n w", "w undo hint"])
     expect printed[0].contains("The level is hard.")
-    expect printed[0].contains("You can last until sunset.\n13 moves until sunset.\nMove 1,")
+    expect printed[0].contains("You can last until sunset.\n13 moves until sunset, and 0 lifelines")
+    expect printed[1].starts_with("{none_left}Abe bounds east.")
     expect printed[1].contains("\n1 move until sunset")
     expect printed[1].ends_with("""
       SUNSET! Abe and Bea wave, and go home for supper.
@@ -434,5 +436,32 @@ test "a slip that the friends can afford at medium loses at hard" with scenarios
     expect printed[4].contains("The sulker can last until sunset.\n11 moves until sunset")
     expect printed[5].contains("SUNSET!")
     expect printed[5].contains("par is 13. The hug will keep until tomorrow.\nYou lose.")
+  })
+}
+
+test "hints and undos spend lifelines, and a new game refills them" with scenarios {
+  with_game(() => {
+    stages = ["undo look", "hint", "hint", "e", "undo", "hint", "again", "hint e hint", "look hint"]
+    printed = printed_by("--park 6 --level medium", stages)
+    start = printed[1].trim_prefix("{narrator.nothing_to_undo}\n")
+    expect printed[0].ends_with(start) and start.contains("11 moves until sunset, and 2 lifelines")
+    expect printed[2] == "Hint: go east. (e)\n11 moves until sunset, and 1 lifeline left.\n"
+    expect printed[3] == printed[2]
+    expect printed[4].contains("10 moves until sunset, and 1 lifeline left.")
+    expect printed[5] == start.replace("2 lifelines", "0 lifelines")
+    expect printed[6] == none_left
+    expect printed[7].ends_with(printed[0])
+    last_hint = "Hint: go east. (e)\n10 moves until sunset, and 0 lifelines left.\n"
+    expect printed[8].ends_with(last_hint) and printed[9].ends_with(last_hint)
+  })
+}
+
+test "a repeated hint stays free after a move or an undo that didn't happen" with scenarios {
+  with_game(() => {
+    stages = ["hint", "undo w wait hint", "e", "hint", "undo wait hint"]
+    printed = printed_by("--park 6 --level medium", stages)
+    expect printed[2].ends_with(printed[1])
+    expect printed[4].starts_with("Hint:")
+    expect printed[5] == "{none_left}You're too cross to stand still.\n{printed[4]}"
   })
 }

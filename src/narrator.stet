@@ -23,6 +23,9 @@ pub const help = """
     So you win if your slips cost no more than your spare moves in all.
     You have 4 spare moves at easy, 2 at medium and none at hard.
     A move includes the computer's reply, and the result is final.
+    A hint or an undo spends a lifeline: you have 5 at easy, 2 at medium and
+    none at hard. Repeating a hint is free, and so is all help in practice.
+    An undo gives back the move's daylight, but never a lifeline.
 
   n, e, s, w    step as the sulker (or north, up and so on)
   a n, b w      step as Abe or Bea (or just an, bw)
@@ -48,6 +51,7 @@ pub table refusal(reason: Refusal) -> Str {
   :cloud            => "The friends won't walk under the cloud."
   :other_friend     => "The other friend is standing there."
   :result_is_final  => "The game is over, and the result is final."
+  :no_lifelines     => "You have no lifelines left."
 }
 
 pub fn opening(game: Game) -> Text {
@@ -89,7 +93,7 @@ pub fn after_move(game: Game, reply: Move?, slip: Int) -> Text {
   story + scene(game)
 }
 
-pub fn hint(move: Move) -> Text {
+pub fn hint(game: Game, move: Move) -> Text {
   advice: Text = match move {
     :wait => "stand still, and let him take a step"
     :step(:sulker, way) => "go {way.name}"
@@ -97,7 +101,7 @@ pub fn hint(move: Move) -> Text {
     :step(:bea, way) => "send Bea {way.name}"
   }
 
-  "Hint: {advice}. ({command.spelling(move)})"
+  "Hint: {advice}. ({command.spelling(move)}){allowance(game)}"
 }
 
 fn describe(move: Move, after: Position) -> Text {
@@ -117,7 +121,7 @@ fn prompt(game: Game) -> Text {
     :friends => "Who steps where? (a n, b w, wait)"
   }
 
-  "{outlook(game)}\n{allowance(game)}Move {game.moves_made() + 1}, par {game.par()}. {question}"
+  "{outlook(game)}{allowance(game)}\nMove {game.moves_made() + 1}, par {game.par()}. {question}"
 }
 
 fn outlook(game: Game) -> Text {
@@ -130,10 +134,10 @@ fn outlook(game: Game) -> Text {
   }
 }
 
-// Returns a line that says what the player has left, or nothing in practice.
+// Says on a new line what the player has left. In practice it says nothing.
 fn allowance(game: Game) -> Text {
-  daylight = game.daylight() else return ""
-  "{moves(daylight)} until sunset.\n"
+  (some(daylight), some(lifelines)) = (game.daylight(), game.lifelines) else return ""
+  "\n{moves(daylight)} until sunset, and {Int(lifelines).with_noun("lifeline", "lifelines")} left."
 }
 
 fn ending(game: Game) -> Text {

@@ -31,7 +31,7 @@ test "a hint's words and its letters both name the best move" {
     }
 
     best = game.hint() else panic("the game isn't over")
-    line = hint(best)
+    line = hint(game, best)
     (words, some(letters)) = line.cut_text(". (") else panic("a hint ends with what to type")
     expect move_advised(words.trim_prefix("Hint: ")) == best
     expect command.parse(letters.trim_suffix(")")) == :move(best)

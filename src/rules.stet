@@ -34,6 +34,7 @@ pub type Refusal =
   | other_friend
   // The rest come from a game's level, and not from its position.
   | result_is_final
+  | no_lifelines
 
 pub type Outcome = allowed(Position) | refused(Refusal)
 
