@@ -13,6 +13,7 @@ pub type Command =
   | park(u64)
   | level(Level)
   | list_levels
+  | review
   | look
   | help
   | quit
@@ -30,6 +31,7 @@ pub fn parse(line: Str) -> Command? {
     ["park", number] => :park(try number.to_u64())
     ["level", name] if Level.from_name(name) is some(level) => :level(level)
     ["level", ..] => :list_levels
+    ["review"] => :review
     ["help" | "?"] => :help
     ["quit" | "q"] => :quit
     ["wait"] => :move(:wait)

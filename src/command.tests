@@ -18,6 +18,7 @@ test parse {
   "swap"      => :swap
   "next"      => :next
   "park 7"    => :park(7)
+  "review"    => :review
   "quit"      => :quit
   "q"         => :quit
 }

@@ -1,5 +1,7 @@
 // One chase, between the player and the computer. The player goes first, and a move is the player's
 // turn together with the computer's reply.
+part review
+
 import ./level { Level }
 import ./park { Park }
 import ./puzzle { Puzzle }

@@ -56,6 +56,7 @@ fn converse(take game: Game) fails io.Error {
       :park(seed) => begin(edit game, Puzzle(seed), game.side, game.level)
       :level(level) => begin(edit game, game.puzzle, game.side, level)
       :list_levels => narrator.levels()
+      :review => narrator.review(game)
       :look => narrator.scene(game)
       :help => narrator.help
       :quit => return
@@ -71,9 +72,8 @@ fn begin(edit game: Game, take puzzle: Puzzle, side: Side, level: Level) -> Text
 }
 
 fn play(edit game: Game, move: Move) -> Text {
-  at_best = game.moves_left() - 1
   reply = game.play(move) catch reason { return narrator.refusal(reason) }
-  narrator.after_move(game, reply, (game.moves_left() - at_best).abs())
+  narrator.after_move(game, reply, game.cost_of(game.moves_made()))
 }
 
 fn hint(edit game: Game) -> Text {

@@ -51,6 +51,7 @@ fn harmless_lines(game: Game) -> List<(Text, Text)> {
     ("", narrator.scene(game)),
     ("hint", advice),
     ("help", narrator.help),
+    ("review", narrator.review(game)),
     ("dance", narrator.not_understood),
     ("park -1", narrator.not_understood),
     ("level silly", narrator.levels()),
@@ -391,7 +392,7 @@ test "a sulker who never slips wins at hard" with scenarios {
       Alone at last, the sulker watches his cloud turn pink, and smiles.
       That took 13 moves, and par is 14. A perfect sulk! You almost feel better.
       You win!
-      What now? (again, swap, next, quit)
+      What now? (review, again, swap, next, quit)
 
       """)
     expect printed[2] == is_final.repeat(3)
@@ -463,5 +464,41 @@ test "a repeated hint stays free after a move or an undo that didn't happen" wit
     expect printed[2].ends_with(printed[1])
     expect printed[4].starts_with("Hint:")
     expect printed[5] == "{none_left}You're too cross to stand still.\n{printed[4]}"
+  })
+}
+
+const no_slips = "There are no slips to review.\n"
+const west_slip = "Move 2: west cost you 1 move. The hint would have been east."
+const mark = "This slip lost the game."
+
+// Plays the stages in park 6, and returns what `review` then prints.
+fn review_after(arguments: Str, stages: [Str]) -> Text {
+  printed_by("--park 6 {arguments}", stages + ["review"])[stages.size + 1]
+}
+
+test "a review lists the slips, and marks the one that lost" with scenarios {
+  set_time_limit(120s)
+  with_game(() => {
+    expect review_after("--level hard", ["hint e e e e s n s n s n w n w w undo"]) == no_slips
+    expect review_after("--level hard", ["e w"]) == "There's no review until the game is over.\n"
+    expect review_after("--level hard", ["e w review e e e n s e w e w n w"])
+      == "{west_slip} {mark}\n"
+    expect review_after("--level medium", ["e w e e e n s e w e w"]) == "{west_slip}\n"
+    expect review_after("--level medium", ["e w e e e n s e w e w again e w s undo"]) == """
+      {west_slip}
+      Move 3: south cost you 10 moves. The hint would have been east. {mark}
+
+      """
+    expect review_after("--side friends", [
+      "level hard",
+      "ae wait ae ae ae ae bn be be be ae an aw",
+    ]) == "Move 2: wait cost you 2 moves. The hint would have been Abe east. {mark}\n"
+  })
+}
+
+test "a review in practice marks nothing, and leaves out undone moves" with scenarios {
+  with_game(() => {
+    expect review_after("--level practice", ["e w undo undo s w"])
+      == "Move 2: west cost you 12 moves. The hint would have been east.\n"
   })
 }

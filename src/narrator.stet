@@ -1,6 +1,6 @@
 // Everything that the game says.
 import ./command
-import ./game { Game }
+import ./game { Game, Slip }
 import ./level { Level }
 import ./picture
 import ./rules { Move, Position, Refusal }
@@ -35,6 +35,7 @@ pub const help = """
   again, swap   start this park over, on the same side or the other
   next, park 7  go to the next park, or to any other
   level easy    start over at a level: practice, easy, medium or hard
+  review        list your slips, once the game is over
   look          show the park again
   quit          go home
   """
@@ -104,6 +105,27 @@ pub fn hint(game: Game, move: Move) -> Text {
   "Hint: {advice}. ({command.spelling(move)}){allowance(game)}"
 }
 
+pub fn review(game: Game) -> Text {
+  slips = game.review() else return "There's no review until the game is over."
+  if slips.is_empty() { return "There are no slips to review." }
+  slips.map(slip => describe_slip(slip)).join("\n")
+}
+
+fn describe_slip(slip: Slip) -> Text {
+  what = "Move {slip.number}: {name_of(slip.played)} cost you {moves(slip.cost)}."
+  mark = if slip.lost_the_game { " This slip lost the game." } else { "" }
+  "{what} The hint would have been {name_of(slip.hint)}.{mark}"
+}
+
+fn name_of(move: Move) -> Text {
+  match move {
+    :wait => "wait"
+    :step(:sulker, way) => way.name
+    :step(:abe, way) => "Abe {way.name}"
+    :step(:bea, way) => "Bea {way.name}"
+  }
+}
+
 fn describe(move: Move, after: Position) -> Text {
   match move {
     :wait => "Abe and Bea wait, beaming."
@@ -149,7 +171,7 @@ fn ending(game: Game) -> Text {
     {finale(game.position())}
     {tally}
     {if winner == game.side { "You win!" } else { "You lose." }}
-    What now? (again, swap, next, quit)
+    What now? (review, again, swap, next, quit)
     """
 }
 
