@@ -14,6 +14,7 @@ pub type Command =
   | level(Level)
   | list_levels
   | review
+  | score
   | look
   | help
   | quit
@@ -32,6 +33,7 @@ pub fn parse(line: Str) -> Command? {
     ["level", name] if Level.from_name(name) is some(level) => :level(level)
     ["level", ..] => :list_levels
     ["review"] => :review
+    ["score"] => :score
     ["help" | "?"] => :help
     ["quit" | "q"] => :quit
     ["wait"] => :move(:wait)

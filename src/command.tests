@@ -19,6 +19,7 @@ test parse {
   "next"      => :next
   "park 7"    => :park(7)
   "review"    => :review
+  "score"     => :score
   "quit"      => :quit
   "q"         => :quit
 }

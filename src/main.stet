@@ -9,6 +9,7 @@ import ./level { Level }
 import ./narrator
 import ./puzzle { Puzzle }
 import ./rules { Move, Side }
+import ./score { Score, is_loss_to_leave }
 
 // A park that's picked at random has a short number, which is easy to pass on.
 const random_park_count = 10_000
@@ -39,7 +40,7 @@ fn random_park_number() -> u64 {
 // Answers each line, until the player quits or the input ends. A refusal must never end it.
 fn converse(take game: Game) fails io.Error {
   Console.print(narrator.opening(game))
-  var input = io.stdin()
+  var input = io.stdin(), score = Score()
   while input.read_line() is some(line) {
     wanted = command.parse(line.utf8_lossy()) else {
       Console.print(narrator.not_understood)
@@ -50,13 +51,14 @@ fn converse(take game: Game) fails io.Error {
       :move(move) => play(edit game, move)
       :hint => hint(edit game)
       :undo => undo(edit game)
-      :again => begin(edit game, game.puzzle, game.side, game.level)
-      :swap => begin(edit game, game.puzzle, game.side.other(), game.level)
-      :next => begin(edit game, game.puzzle.next(), game.side, game.level)
-      :park(seed) => begin(edit game, Puzzle(seed), game.side, game.level)
-      :level(level) => begin(edit game, game.puzzle, game.side, level)
+      :again => begin(edit game, edit score, game.puzzle, game.side, game.level)
+      :swap => begin(edit game, edit score, game.puzzle, game.side.other(), game.level)
+      :next => begin(edit game, edit score, game.puzzle.next(), game.side, game.level)
+      :park(seed) => begin(edit game, edit score, Puzzle(seed), game.side, game.level)
+      :level(level) => begin(edit game, edit score, game.puzzle, game.side, level)
       :list_levels => narrator.levels()
       :review => narrator.review(game)
+      :score => narrator.scoreboard(score, game)
       :look => narrator.scene(game)
       :help => narrator.help
       :quit => return
@@ -66,9 +68,17 @@ fn converse(take game: Game) fails io.Error {
   }
 }
 
-fn begin(edit game: Game, take puzzle: Puzzle, side: Side, level: Level) -> Text {
+fn begin(
+  edit game: Game,
+  edit score: Score,
+  take puzzle: Puzzle,
+  side: Side,
+  level: Level,
+) -> Text {
+  notice: Text = if is_loss_to_leave(game) { "{narrator.forfeit(game.level)}\n" } else { "" }
+  score.leave(game)
   game = Game(puzzle, side, level)
-  narrator.opening(game)
+  notice + narrator.opening(game)
 }
 
 fn play(edit game: Game, move: Move) -> Text {

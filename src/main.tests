@@ -51,6 +51,7 @@ fn harmless_lines(game: Game) -> List<(Text, Text)> {
     ("", narrator.scene(game)),
     ("hint", advice),
     ("help", narrator.help),
+    ("score", no_score.trim_end()),
     ("review", narrator.review(game)),
     ("dance", narrator.not_understood),
     ("park -1", narrator.not_understood),
@@ -392,7 +393,7 @@ test "a sulker who never slips wins at hard" with scenarios {
       Alone at last, the sulker watches his cloud turn pink, and smiles.
       That took 13 moves, and par is 14. A perfect sulk! You almost feel better.
       You win!
-      What now? (review, again, swap, next, quit)
+      What now? (review, score, again, swap, next, quit)
 
       """)
     expect printed[2] == is_final.repeat(3)
@@ -451,7 +452,7 @@ test "hints and undos spend lifelines, and a new game refills them" with scenari
     expect printed[4].contains("10 moves until sunset, and 1 lifeline left.")
     expect printed[5] == start.replace("2 lifelines", "0 lifelines")
     expect printed[6] == none_left
-    expect printed[7].ends_with(printed[0])
+    expect printed[7] == "{left_unfinished} medium.\n{printed[0]}"
     last_hint = "Hint: go east. (e)\n10 moves until sunset, and 0 lifelines left.\n"
     expect printed[8].ends_with(last_hint) and printed[9].ends_with(last_hint)
   })
@@ -500,5 +501,60 @@ test "a review in practice marks nothing, and leaves out undone moves" with scen
   with_game(() => {
     expect review_after("--level practice", ["e w undo undo s w"])
       == "Move 2: west cost you 12 moves. The hint would have been east.\n"
+  })
+}
+
+const left_unfinished = "You left that game unfinished, so it counts as a loss at"
+const no_score = """
+  At easy: 0 wins and 0 losses.
+  At medium: 0 wins and 0 losses.
+  At hard: 0 wins and 0 losses.
+
+  """
+
+test "a finished game counts once" with scenarios {
+  with_game(() => {
+    stages = ["e w e e e n s e w e w review again e w s undo review", "score", "next", "score"]
+    printed = printed_by("--park 6 --level medium", stages)
+    expect printed[2] == no_score.replace("medium: 0 wins and 0 losses", "medium: 1 win and 1 loss")
+    expect printed[4] == printed[2] and not printed.join("").contains(left_unfinished)
+  })
+}
+
+test "leaving a game is a loss at its own level, but only once it has begun" with scenarios {
+  with_game(() => {
+    stages = ["swap", "ae", "level silly", "look", "level hard", "score"]
+    printed = printed_by("--park 6 --level easy", stages)
+    expect printed[0].contains("\n9 moves until sunset, and 5 lifelines left.")
+    expect printed[1].starts_with("Leave Me") and printed[1].contains("17 moves until sunset")
+    expect printed[3]
+      == "To change the level, type level and one of: practice, easy, medium, hard.\n"
+    expect printed[2].ends_with(printed[4])
+    expect printed[5].starts_with("{left_unfinished} easy.\nLeave Me")
+    expect printed[5].contains("You're Abe and Bea.")
+      and printed[5].contains("13 moves until sunset")
+    expect printed[6] == no_score.replace("easy: 0 wins and 0 losses", "easy: 0 wins and 1 loss")
+  })
+}
+
+test "practice has no sunset, lifelines or score" with scenarios {
+  var game = Game(Puzzle(6), :friends), hinted = "swap"
+  while game.hint() is some(move) {
+    hinted.add(" hint {command.spelling(move).replace(" ", "")}")
+    _ = game.play(move)
+  }
+
+  with_game(() => {
+    printed =
+      printed_by("--park 6", ["e e e e s n s n s n w n w", hinted, "review", "undo", "score"])
+    expect printed[0].contains("A hug within 14 moves, we promise!")
+    expect printed[1].contains("\"A hug within 1 move, we promise!\"\nMove 14, par 14.")
+    expect printed[2].count("Hint:") == 13 and not printed[2].contains("perfect")
+    expect printed[2].contains("That took 13 moves, and par is 13.")
+    expect printed[3] == no_slips and printed[4].contains("Move 13, par 13.")
+    expect printed[5] == no_score
+    for words in ["sunset", "lifeline", "You win", left_unfinished] {
+      expect not printed.join("").contains(words)
+    }
   })
 }

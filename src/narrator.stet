@@ -4,6 +4,7 @@ import ./game { Game, Slip }
 import ./level { Level }
 import ./picture
 import ./rules { Move, Position, Refusal }
+import ./score { Score }
 
 pub const help = """
   The sulker wants to be left alone. Abe and Bea want to hug him.
@@ -26,6 +27,7 @@ pub const help = """
     A hint or an undo spends a lifeline: you have 5 at easy, 2 at medium and
     none at hard. Repeating a hint is free, and so is all help in practice.
     An undo gives back the move's daylight, but never a lifeline.
+    Leaving a game for a new one is a loss, if you've moved or spent a lifeline.
 
   n, e, s, w    step as the sulker (or north, up and so on)
   a n, b w      step as Abe or Bea (or just an, bw)
@@ -36,6 +38,7 @@ pub const help = """
   next, park 7  go to the next park, or to any other
   level easy    start over at a level: practice, easy, medium or hard
   review        list your slips, once the game is over
+  score         show this run's wins and losses
   look          show the park again
   quit          go home
   """
@@ -126,6 +129,22 @@ fn name_of(move: Move) -> Text {
   }
 }
 
+pub fn scoreboard(score: Score, current: Game) -> Text {
+  var lines = List<Text>()
+  for level in Level.all {
+    if level == :practice { continue }
+    wins = score.count(current, level, :win).with_noun("win", "wins")
+    losses = score.count(current, level, :loss).with_noun("loss", "losses")
+    lines.push("At {level.name}: {wins} and {losses}.")
+  }
+
+  lines.join("\n")
+}
+
+pub fn forfeit(level: Level) -> Text {
+  "You left that game unfinished, so it counts as a loss at {level.name}."
+}
+
 fn describe(move: Move, after: Position) -> Text {
   match move {
     :wait => "Abe and Bea wait, beaming."
@@ -171,7 +190,7 @@ fn ending(game: Game) -> Text {
     {finale(game.position())}
     {tally}
     {if winner == game.side { "You win!" } else { "You lose." }}
-    What now? (review, again, swap, next, quit)
+    What now? (review, score, again, swap, next, quit)
     """
 }
 
