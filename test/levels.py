@@ -1,0 +1,186 @@
+#!/usr/bin/env python3
+"""Plays random games against the sunset, and checks every answer against a plain model of the rules.
+
+The model gets the pictures, counts, hints and replies from a practice game that's played alongside,
+so this also checks that those are the same at every level.
+"""
+import collections
+import os
+import random
+import re
+import signal
+import subprocess
+
+signal.alarm(120)  # An answer that never arrives would otherwise hang this script.
+
+SPARE_MOVES = {"easy": 4, "medium": 2, "hard": 0}
+LIFELINES = {"easy": 5, "medium": 2, "hard": 0}
+WAYS = ["north", "east", "south", "west"]
+MOVES = {
+    "sulker": {way[0]: way for way in WAYS},
+    "friends": {"wait": "wait"}
+    | {f"{who[0].lower()} {way[0]}": f"{who} {way}" for who in ["Abe", "Bea"] for way in WAYS},
+}
+FINAL = "The game is over, and the result is final.\n"
+NONE_LEFT = "You have no lifelines left.\n"
+
+
+def start(*options):
+    command = [os.environ["PROGRAM"], "--park", "6", *options]
+    program = subprocess.Popen(command, stdin=subprocess.PIPE, stdout=subprocess.PIPE, text=True)
+    ask(program, "look")
+    return program
+
+
+def ask(program, line):
+    """Returns the answer to a line. The answer to the nonsense after it shows where that ends."""
+    print(f"{line}\n---", file=program.stdin, flush=True)
+    answer = ""
+    while not (printed := next(program.stdout)).startswith("I didn't follow"):
+        answer += printed
+    return answer
+
+
+def counted(count, one, many=None):
+    return f"{count} {one if count == 1 else many or one + 's'}"
+
+
+def above_caption(answer):
+    return answer.rpartition("-+\n")[0]
+
+
+class Game:
+    def __init__(self, side, level):
+        self.side, self.level = side, level
+        self.spare, self.lifelines = SPARE_MOVES[level], LIFELINES[level]
+        par = int(re.search(r"par (\d+)", ask(practice, "look"))[1])
+        self.sunset = par - 1 - self.spare if side == "sulker" else par + self.spare
+        self.moves = []  # Each is what was played, its cost and the hint.
+        self.has_hint = False
+        self.result = None
+
+    def best_move(self):
+        return re.search(r"\((.+)\)", ask(practice, "hint"))[1]
+
+    def was_helped(self):
+        return self.lifelines < LIFELINES[self.level]
+
+    def check_move(self, line, answer):
+        hint, expected = self.best_move(), ask(practice, line)
+        if not above_caption(expected):
+            assert answer == expected
+            return
+        assert above_caption(answer) == above_caption(expected)
+        cost = re.search(r"That cost you (\d+)", expected)
+        self.moves.append((line, int(cost[1]) if cost else 0, hint))
+        self.has_hint = False
+        if "HUG!" in expected or len(self.moves) == self.sunset:
+            winner = "friends" if "HUG!" in expected else "sulker"
+            self.result = "win" if winner == self.side else "lose"
+            assert (self.result == "win") == (sum(cost for _, cost, _ in self.moves) <= self.spare)
+            score[self.level, self.result] += 1
+            endings.add((self.side, self.level, self.result))
+        self.check_scene(answer)
+
+    def check_hint(self, answer):
+        if not self.has_hint:
+            if self.lifelines == 0:
+                assert answer == NONE_LEFT
+                return
+            self.lifelines -= 1
+            self.has_hint = True
+        assert answer == f"{ask(practice, 'hint')}{self.allowance()}\n"
+
+    def check_undo(self, answer):
+        if not self.moves:
+            assert answer == "There's no move to take back.\n"
+        elif self.lifelines == 0:
+            assert answer == NONE_LEFT
+        else:
+            ask(practice, "undo")
+            self.moves.pop()
+            self.lifelines -= 1
+            self.has_hint = False
+            self.check_scene(answer)
+
+    def allowance(self):
+        daylight = counted(self.sunset - len(self.moves), "move")
+        return f"{daylight} until sunset, and {counted(self.lifelines, 'lifeline')} left."
+
+    def check_scene(self, answer):
+        picture, _, expected = ask(practice, "look").rpartition("-+\n")
+        above, _, caption = answer.rpartition("-+\n")
+        assert above.endswith(picture)
+        if self.result:
+            assert caption.startswith("HUG!" if "HUG!" in expected else "SUNSET!")
+            assert f"\nYou {self.result}" in caption
+            has_slipped = any(cost for _, cost, _ in self.moves)
+            assert ("perfect" in caption) == (not has_slipped and not self.was_helped())
+            return
+        count, question = expected.splitlines()
+        if len(self.moves) + int(re.search(r"\d+", count)[0]) > self.sunset:
+            count = f"{'You' if self.side == 'sulker' else 'The sulker'} can last until sunset."
+        assert caption.splitlines() == [count, self.allowance(), question]
+
+    def review(self):
+        if not self.result:
+            return ["There's no review until the game is over."]
+        lines, total, names, needs_mark = [], 0, MOVES[self.side], self.result == "lose"
+        for number, (played, cost, hint) in enumerate(self.moves, 1):
+            total += cost
+            if cost:
+                lines.append(f"Move {number}: {names[played]} cost you {counted(cost, 'move')}.")
+                lines[-1] += f" The hint would have been {names[hint]}."
+            if needs_mark and total > self.spare:
+                lines[-1] += " This slip lost the game."
+                needs_mark = False
+        return lines or ["There are no slips to review."]
+
+    def check_new_game(self, line, answer):
+        is_loss = not self.result and bool(self.moves or self.was_helped())
+        assert (f"counts as a loss at {self.level}." in answer) == is_loss
+        score[self.level, "lose"] += is_loss
+        ask(practice, "again" if line.startswith("level") else line)
+        side = next(side for side in MOVES if side != self.side) if line == "swap" else self.side
+        game = Game(side, line.split()[1] if line.startswith("level") else self.level)
+        assert f"The level is {game.level}." in answer
+        game.check_scene(answer)
+        return game
+
+
+def random_line(game):
+    if rng.random() < (0.3 if game.result else 0.02):
+        if rng.random() < 0.02:  # Making a park is slow.
+            return rng.choice(["next", "park 18"])
+        return rng.choice(["again", "swap", f"level {rng.choice(list(LIFELINES))}"])
+    if game.result or rng.random() < 0.3:
+        return rng.choice(["hint", "undo", "look", "review", "score", rng.choice(list(MOVES[game.side]))])
+    return game.best_move() if rng.random() < 0.85 else rng.choice(list(MOVES[game.side]))
+
+
+rng, score, endings = random.Random(0), collections.Counter(), set()
+with start() as practice, start("--level", "easy") as program:
+    game = Game("sulker", "easy")
+    for _ in range(10_000):
+        line = random_line(game)
+        answer = ask(program, line)
+        if line.startswith(("again", "swap", "next", "park", "level")):
+            game = game.check_new_game(line, answer)
+        elif line == "look":
+            game.check_scene(answer)
+        elif line == "review":
+            assert answer.splitlines() == game.review(), answer
+        elif line == "score":
+            for printed, level in zip(answer.splitlines(), LIFELINES, strict=True):
+                wins, losses = score[level, "win"], score[level, "lose"]
+                assert printed == f"At {level}: {counted(wins, 'win')} and {counted(losses, 'loss', 'losses')}."
+        elif game.result:
+            assert answer == FINAL, answer
+        elif line == "hint":
+            game.check_hint(answer)
+        elif line == "undo":
+            game.check_undo(answer)
+        else:
+            game.check_move(line, answer)
+
+assert len(endings) == 12, "each side should have won and lost at each level"
