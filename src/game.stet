@@ -1,8 +1,8 @@
 // One chase, between the player and the computer. The player goes first, and a move is the player's
 // turn together with the computer's reply.
-part review
+part review, proofs/game
 
-import ./level { Level }
+import ./level { Level, lifelines_at, spare_moves_at }
 import ./park { Park }
 import ./puzzle { Puzzle }
 import ./rules { Move, Position, Refusal, Side, leads_to }
@@ -21,6 +21,26 @@ pub type Game {
   claim is_played_out(@puzzle.solution, @side, @history)
   claim @history.size % 2 == 1 or @history[@history.size - 1].is_hug()
   claim @history[0] == Position { ..@puzzle.start, turn: @side }
+  // No move is played after sunset.
+  claim if @level != :practice {
+    @history.size / 2
+      <= last_move(@level, @side, (@puzzle.solution.turns_left(@history[0]) + 1) / 2)
+  }
+  claim match @lifelines {
+    none => @level == :practice
+    some(left) => @level != :practice
+      and left <= lifelines_at(@level)
+      and @was_helped == (left < lifelines_at(@level))
+  }
+  // Nothing gives back a lifeline, or forgets that there was help.
+  claim every method { (@lifelines else 0) <= ((old @lifelines) else 0) }
+  claim every method {
+    @level == old @level and (@was_helped or not old @was_helped)
+  }
+
+spec fn last_move(level: Level, side: Side, par: Int) -> Int {
+  if side == :sulker { par - 1 - spare_moves_at(level) } else { par + spare_moves_at(level) }
+}
 
 // The sides took turns by the rules, and the computer made a best move on each of its turns.
 spec fn is_played_out(solution: Solution, side: Side, history: [Position]) -> Bool {
@@ -37,13 +57,18 @@ spec fn is_played_out(solution: Solution, side: Side, history: [Position]) -> Bo
 
 pub fn Game.new(take puzzle: Puzzle, side: Side, level: Level = :practice) -> Game {
   claim identical(result.puzzle, old puzzle) and result.side == side and result.level == level
-  claim result.moves_made() == 0 and not result.is_over() and not result.was_helped
+  claim result.moves_made() == 0
+    and not result.is_over()
+    and not result.was_helped
+    and not result.has_hint
 
   // Both sides start on the puzzle's squares, and the player goes first.
   claim result.position() == Position { ..(old puzzle).start, turn: side }
   claim result.moves_left() == result.par()
 
   start = Position { ..puzzle.start, turn: side }
+  spec turns = puzzle.solution.turns_left(start)
+  proof solver.more_time_never_hurts(puzzle.solution.park, min(turns, 18), 18)
   Game { puzzle, side, level, history: [start], lifelines: level.lifelines }
 }
 
@@ -89,6 +114,11 @@ fn Game.moves_from(self, position: Position) -> Int {
 
 // Returns the move after which the sun sets, or none in practice.
 pub fn Game.sunset(self) -> Int? {
+  claim match result {
+    none => @level == :practice
+    some(last) => @level != :practice and last == last_move(@level, @side, @par())
+  }
+
   spare = try @level.spare_moves
   match @side {
     :sulker => @par() - 1 - spare
@@ -101,12 +131,21 @@ pub fn Game.daylight(self) -> Int? { (try @sunset()) - @moves_made() }
 
 // Says whether the friends can force a hug before they have to go home.
 pub fn Game.can_hug_in_time(self) -> Bool {
+  claim result
+    == (@level == :practice
+      or hug_within(@park(), @position(), 2 * (last_move(@level, @side, @par()) - @moves_made())))
+
   daylight = @daylight() else return true
+  proof solver.more_time_never_hurts(@park(), 2 * min(@moves_left(), daylight), 2 * daylight)
+  proof solver.more_time_never_hurts(@park(), 2 * daylight, 2 * max(@moves_left() - 1, daylight))
   @moves_left() <= daylight
 }
 
 // Returns none until the game is over. Nobody wins in practice.
 pub fn Game.winner(self) -> Side? {
+  claim (result == :friends) == (@level != :practice and @position().is_hug())
+  claim (result == :sulker) == (@sunset() == @moves_made() and not @position().is_hug())
+
   if @level == :practice or not @is_over() { return none }
   if @position().is_hug() { :friends } else { :sulker }
 }
@@ -125,6 +164,12 @@ pub fn Game.hint(self) -> Move? {
 
 // Gives the player a hint for a lifeline, or repeats one for nothing. It may fail with a Refusal.
 pub fn Game.ask_for_hint(edit self) -> Move {
+  claim fails == ((old self).is_over() or (old @lifelines == 0 and not old @has_hint))
+  claim if fails or old @has_hint { identical(self, old self) }
+  claim if succeeds { result == (old self).hint() and @has_hint }
+  claim if succeeds and not old @has_hint { has_paid(old self, self) }
+  claim identical(@puzzle, old @puzzle) and @side == old @side and @history == old @history
+
   if @winner() is not none { fail Refusal.result_is_final }
   move = @hint() else fail Refusal.already_hugged
   if not @has_hint { @spend_lifeline() }
@@ -139,6 +184,11 @@ fn Game.spend_lifeline(edit self) {
   }
 
   @was_helped = true
+}
+
+spec fn has_paid(before: Game, after: Game) -> Bool {
+  after.was_helped
+    and if before.lifelines is some(had) { after.lifelines is some(left) and left + 1 == had }
 }
 
 // Makes the player's move and returns the computer's reply, or none if the move ended in a hug. It
@@ -164,6 +214,8 @@ pub fn Game.play(edit self, move: Move) -> Move? {
   }
 
   claim identical(@puzzle, old @puzzle) and @side == old @side and @par() == (old self).par()
+  claim @lifelines == old @lifelines and @was_helped == old @was_helped
+  claim if succeeds { not @has_hint }
 
   // The computer never gives up a move, and nor does a player who follows the hint.
   claim if succeeds and @side == :sulker { @moves_left() <= (old self).moves_left() - 1 }
@@ -214,8 +266,14 @@ pub fn Game.play(edit self, move: Move) -> Move? {
 // Takes back the last move for a lifeline, or returns false if none has been made. It may fail with
 // a Refusal.
 pub fn Game.undo(edit self) -> Bool {
-  claim fails == ((old self).winner() is not none)
-  claim if fails { identical(self, old self) }
+  claim fails
+    == ((old self).winner() is not none or (old @lifelines == 0 and (old self).moves_made() > 0))
+  claim if succeeds and result {
+    has_paid(old self, self) and not @has_hint
+  } else {
+    identical(self, old self)
+  }
+
   claim if succeeds { result == ((old self).moves_made() > 0) }
   claim if succeeds { @moves_made() == max((old self).moves_made() - 1, 0) }
   claim if succeeds {
@@ -230,6 +288,23 @@ pub fn Game.undo(edit self) -> Bool {
   @has_hint = false
   @history.truncate(2 * @moves_made() - 1)
   true
+}
+
+// Every game with a sunset can be won without a lifeline. This is only here for its claims.
+pub fn can_be_won(take puzzle: Puzzle, side: Side, level: Level) -> Bool {
+  proved require level != :practice
+  claim terminates
+  claim succeeds and result
+
+  var game = Game(puzzle, side, level)
+  while game.hint() is some(best) {
+    invariant game.side == side and game.level == level and game.is_perfect()
+    decreases game.moves_left()
+
+    _ = game.play(best)
+  }
+
+  game.winner() == side and game.lifelines == level.lifelines
 }
 
 // The cloud is always exactly where the sulker stood two moves, or four turns, earlier.

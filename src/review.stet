@@ -7,10 +7,17 @@ pub data Slip { number: Int, played: Move, cost: Int, hint: Move, lost_the_game:
 
 // Lists the slips in order. Returns none until the game is over, so that it's no source of hints.
 pub fn Game.review(self) -> List<Slip>? {
+  claim (result is none) == not @is_over()
+  claim if result is some(slips) { lists_slips(self, slips, @moves_made()) }
+
   if not @is_over() { return none }
   var slips = List<Slip>(), total = 0
   for earlier in 0..@moves_made() {
+    invariant total == total_cost(self, earlier)
+    invariant lists_slips(self, slips, earlier)
+
     number = earlier + 1
+    proof costs_add_up(self, number)
     cost = @cost_of(number)
     if cost == 0 { continue }
     slips.push(Slip {
@@ -25,6 +32,61 @@ pub fn Game.review(self) -> List<Slip>? {
   }
 
   slips
+}
+
+// The list has just the slips among that many moves, in order, with the right costs and marks.
+spec fn lists_slips(game: Game, slips: [Slip], moves: Int) -> Bool {
+  require 0 <= moves <= game.moves_made()
+
+  slips.sum(slip => slip.cost) == total_cost(game, moves)
+    and every i in 1..slips.size { slips[i - 1].number < slips[i].number }
+    and every slip in slips {
+      1 <= slip.number <= moves
+        and slip.cost == game.cost_of(slip.number)
+        and slip.cost > 0
+        and names_the_moves(game, slip)
+        and slip.lost_the_game
+          == (is_overspent(game, slip.number) and not is_overspent(game, slip.number - 1))
+    }
+    and slips.count(slip => slip.lost_the_game) == if is_overspent(game, moves) { 1 } else { 0 }
+}
+
+// The slip has the move that was made, and the one that a hint would have named.
+spec fn names_the_moves(game: Game, slip: Slip) -> Bool {
+  require 1 <= slip.number <= game.moves_made()
+
+  before = game.history[2 * slip.number - 2]
+  before.attempt(game.park(), slip.played) == :allowed(game.history[2 * slip.number - 1])
+    and slip.hint == game.puzzle.solution.best_move(before)
+}
+
+// Adds up the costs of the first so many moves.
+spec fn total_cost(game: Game, moves: Int) -> Int {
+  require 0 <= moves <= game.moves_made()
+  decreases moves
+
+  if moves == 0 { 0 } else { total_cost(game, moves - 1) + game.cost_of(moves) }
+}
+
+spec fn is_overspent(game: Game, moves: Int) -> Bool {
+  require 0 <= moves <= game.moves_made()
+
+  game.level != :practice and total_cost(game, moves) > spare_moves_at(game.level)
+}
+
+// The player wins exactly when the slips that stand cost no more than the spare moves.
+pub proof fn slips_decide_the_winner(game: Game) {
+  require game.level != :practice, game.is_over()
+  claim game.winner()
+    == if is_overspent(game, game.moves_made()) { game.side.other() } else { game.side }
+
+  costs_add_up(game, game.moves_made())
+}
+
+pub proof fn perfect_means_no_slip_and_no_help(game: Game) {
+  claim game.is_perfect() == (total_cost(game, game.moves_made()) == 0 and not game.was_helped)
+
+  costs_add_up(game, game.moves_made())
 }
 
 // Says how many moves worse than the best one a move was. The first has the number 1.
