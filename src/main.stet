@@ -75,6 +75,16 @@ fn begin(
   side: Side,
   level: Level,
 ) -> Text {
+  // A new game leaves the score as it was, apart from one loss if the old game was under way.
+  spec was_under_way = (old game).level != :practice
+    and not (old game).is_over()
+    and ((old game).moves_made() > 0 or (old game).lifelines != (old game).level.lifelines)
+  claim every at: Level {
+    score.count(game, at, :win) == (old score).count(old game, at, :win)
+      and score.count(game, at, :loss) - (old score).count(old game, at, :loss)
+        == if was_under_way and at == (old game).level { 1 } else { 0 }
+  }
+
   notice: Text = if is_loss_to_leave(game) { "{narrator.forfeit(game.level)}\n" } else { "" }
   score.leave(game)
   game = Game(puzzle, side, level)
