@@ -21,3 +21,7 @@ grep -q '^cloud: .*standard input' errors
 # Friends who only wait never get their hug, however long they keep it up.
 yes wait | head -n 20000 | "$PROGRAM" --park 6 --side friends > out
 tail -n 1 out | grep -q '^Move 20001, par 13\.'
+
+# Starting over doesn't copy the solved park. This takes a second, and took 100 with a copy.
+yes "$(printf 'e\nagain\nscore')" | head -n 60000 | timeout 30 "$PROGRAM" --park 6 --level hard > out
+test "$(tail -n 1 out)" = 'At hard: 0 wins and 20,000 losses.'
