@@ -6,6 +6,7 @@ A sulker wants to be left alone in a park. His friends Abe and Bea want to deliv
     tmp/main                            # sulk in a random park
     tmp/main --park 6                   # sulk in the park below
     tmp/main --park 6 --side friends    # deliver the hug there
+    tmp/main --level medium             # play to win, against the sunset
 
 ```text
 +---------------------+
@@ -23,7 +24,8 @@ Move 1, par 14. Which way? (n, e, s, w)
 - You go first. On his turn the sulker has to take one step. On theirs, one friend steps or both wait.
 - If he doubles back, he's under his cloud, `(S)`, and they can't reach him. But they can close his ways out, and he still has to step.
 - It's a hug, `@`, when he and a friend share a square.
-- Par is how many moves the chase lasts if nobody slips. Match it for a perfect sulk or a perfect hug. After each move you see how many are left, and what a slip cost you.
+- Par is how many moves the chase lasts if nobody slips. After each move you see how many are left, and what a slip cost you.
+- A sulk or a hug is perfect if it had no slip, hint or undo.
 
 | Type | To |
 |-|-|
@@ -33,13 +35,31 @@ Move 1, par 14. Which way? (n, e, s, w)
 | `hint`, `undo` | see a best move, or take one back |
 | `again`, `swap` | start this park over, on the same side or the other |
 | `next`, `park 7` | go to the next park, or to any other |
+| `level hard` | start this park over, on the same side, at that level |
+| `review` | list your slips, once the game is over |
+| `score` | see this run's wins and losses at each level |
 | `look`, `help`, `quit` | see the park, read the rules, or go home |
+
+## Playing to win
+The default level, `practice`, has no sunset, winner or score, and its hints and undos are free. Choose another with `--level` or `level`. `again`, `swap`, `next` and `park` keep it. Parks, starts, par, hints, a slip's cost and the computer's moves are the same at every level.
+
+| Level | Spare moves | Lifelines |
+|-|-|-|
+| `easy` | 4 | 5 |
+| `medium` | 2 | 2 |
+| `hard` | 0 | 0 |
+
+- **Sunset** sends the friends home. If you're the sulker, it comes after move par − 1 − spare, and if you're the friends, after move par + spare. A move includes the computer's reply. A hug by then wins for the friends, and otherwise the sulker wins. The result is final: moves, hints and undos are then refused.
+- **Each prompt** shows the moves until sunset and the lifelines left. It counts the moves to a hug only if the friends can force one by sunset. A game that you can't win any more still plays on.
+- **A lifeline** is spent by each hint or undo, and with none left they're refused. Repeating a hint before any further move or undo is free, and so is an undo with nothing to take back. An undo gives back the move's daylight, but never a lifeline. Each new game refills them.
+- **`review`** works after any game, practice included. It gives each slip's move number, what you played, its cost and what the hint would have been, and leaves out undone moves. If you lost, it marks the slip that first took the total past your spare moves.
+- **`score`** counts each game once. Starting a new game in the middle of another is a loss at the old level, if you had moved or spent a lifeline.
 
 ## What's proved
 For every park and every way of playing:
 - The cloud is exactly where the sulker stood two moves earlier. At first it follows two steps that he took before the game began.
 - A friend never walks under the cloud or onto the other friend. Nobody ends up in a tree, and a turn is at most one step.
-- Every move that the rules allow is accepted, and takes the person that it names the way that it says. A forbidden move changes nothing.
+- Until the game is over, every move that the rules allow is accepted, and takes the person that it names the way that it says. A forbidden move changes nothing.
 - The count is exact: the friends can force a hug in that many moves, and no fewer.
 - The computer's friends deliver the hug within every count that they've promised.
 - The computer's sulker is never hugged sooner than any count has said, so he holds out as long as possible.
@@ -47,6 +67,13 @@ For every park and every way of playing:
 - Both sides start on the same squares. The friends are at least three steps from the sulker, he isn't under his cloud, and everyone has grass on at least three sides.
 - Par is the exact count at the start, and is at least 10.
 - An undo takes back exactly one move, along with the counts that followed it. Neither a move nor an undo changes the park, your side or par.
+- Sunset comes when the rule above says, and no move is played after it. A hug by then wins for the friends, and otherwise the sulker wins. Moves, hints and undos are then refused.
+- The test that decides whether to promise a hug passes exactly when the friends can force one by sunset.
+- You can win every game with a sunset, on either side, without a lifeline. Played to its end, you win exactly when the slips that you haven't undone cost no more than the spare moves in all.
+- A game starts with its level's lifelines, and none ever comes back. Each undo that takes back a move spends one, and so does each hint that isn't a repeat. With none left they're refused, and change nothing.
+- A game is perfect exactly when it had no slip, hint or undo.
+- There's a review exactly when the game is over. It has all the slips that stand, in order, each with the move played, its cost and the hint. It marks just the slip that lost the game, if any did.
+- Starting a new game leaves the score as it was, apart from one loss at the old level if that game was under way.
 - The solver always finishes, and gives up on a park only if it has a position from which the hug can't be forced.
 - A random park's number is below 10,000.
 - The game's code never panics, whatever you type. It can still run out of memory, or be unable to print.
@@ -56,6 +83,7 @@ The proofs about play begin once a line has been read as a command, and stop bef
 ## What's only tested
 - Reading what you type, that each command does its job, and the exit codes.
 - Drawing the park, and the words and numbers that are printed. Games are checked move by move until every hint and every reply has come up.
+- That a finished game is scored as a win or a loss at its own level, and that parks, hints and replies are the same at every level. test/levels.py checks these, and what's printed at each level, against a plain model over 10,000 random commands.
 - That the search for a good park ends, and that a park's number always gives the same park. test/parks.py checks 32 numbers. slow/all_parks.sh checks all those below 10,000, and has to be run by hand after a change to how parks or starts are chosen. A search takes about a quarter of a second on average.
 
 The solver's counts are also compared with a separate, plain version of the game.
