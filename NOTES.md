@@ -1,7 +1,7 @@
 # Notes
 
 ## Open questions about the spec
-None.
+- Should `retry N` be allowed after the slip that lost the game? The ticket "Retry from a move" allows any move, but that new game couldn't be won without a lifeline, and at hard not at all. That breaks rule 8, which the ticket doesn't name, so such a retry is refused for now. For example, after `e w e e e n s e w e w n w` in park 6 at hard, `retry 2` works and `retry 3` doesn't. To allow it, rule 8 has to leave out retried games.
 
 ## Rules that must always hold
 1. The cloud is always exactly where the sulker stood two moves earlier.
@@ -14,6 +14,8 @@ None.
 8. I can win every game with a sunset, on either side, without a lifeline. Played to its end, I win exactly when the slips that I haven't undone cost no more than the spare moves in all.
 9. The computer never promises a hug that sunset could prevent, and no move is played after sunset.
 10. I never get more lifelines in a game than its level gives.
+11. A retried game goes on from exactly the position that I had before that move, cloud and all.
+12. Retrying never changes my score.
 
 ## Other rules that a player would notice
 - A park is 7 by 5 with seven trees. Its number is from 0 to 2^64 - 1, and `next` goes from the last to 0. A random one is below 10,000.
@@ -28,7 +30,9 @@ None.
 - A slip is a move that costs at least one move, and not just any that differs from the hint.
 - A practice game is never lost, so its review marks no slip.
 - `level` with no name, or with more than one, lists the levels as an unknown one does.
+- `retry` takes one number, in digits alone. Before the game is over, that's the reason given for refusing it, whatever follows the word.
+- A retried game stays a retry even at move 1, whether by `retry 1` or by undos. Only the moves that stand in it can be retried, and not those of the game that it came from.
 - Case and extra spaces don't matter in a command. An empty line is `look`, and `h`, `u`, `q` and `?` are `hint`, `undo`, `quit` and `help`.
-- `again`, `swap`, `next`, `park` and `level` start a new game, even in the same park or at the same level, and `undo` can't bring the old one back. `next` and `park` keep your side.
+- `again`, `swap`, `next`, `park`, `level` and `retry` start a new game, even in the same park or at the same level, and `undo` can't bring the old one back. `next` and `park` keep your side.
 - The program goes on after a game ends, until `quit` or the end of the input. It then exits with 0. A bad option exits with 2, unreadable input with 1, lost output with 101, and a closed pipe with 141.
 - Lost output may not be reported until `quit` or the end of the input.
