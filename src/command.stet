@@ -14,6 +14,7 @@ pub type Command =
   | level(Level)
   | list_levels
   | review
+  | retry(Int?)  // This has none unless just one number was given.
   | score
   | look
   | help
@@ -33,6 +34,8 @@ pub fn parse(line: Str) -> Command? {
     ["level", name] if Level.from_name(name) is some(level) => :level(level)
     ["level", ..] => :list_levels
     ["review"] => :review
+    ["retry", number] => :retry(number.parse_digits(10))
+    ["retry", ..] => :retry(none)
     ["score"] => :score
     ["help" | "?"] => :help
     ["quit" | "q"] => :quit

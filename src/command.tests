@@ -19,6 +19,7 @@ test parse {
   "next"      => :next
   "park 7"    => :park(7)
   "review"    => :review
+  "Retry  9"  => :retry(9)
   "score"     => :score
   "quit"      => :quit
   "q"         => :quit
@@ -57,4 +58,9 @@ test "a level is chosen by its name, and anything else lists the levels" {
   level = each(Level.all)
   expect parse(" Level  {level.name.upper_ascii()}") == :level(level)
   expect parse(each("level", "level silly", "level easy hard")) == :list_levels
+}
+
+test "a retry without just one number is still a retry, so that its refusal can say why" {
+  rest = each("", "x", "-1", "+1", "1.0", "1 2", "9223372036854775808")
+  expect parse("retry {rest}") == :retry(none)
 }

@@ -1,6 +1,6 @@
 // One chase, between the player and the computer. The player goes first, and a move is the player's
 // turn together with the computer's reply.
-part review, proofs/game
+part retry, review, proofs/game
 
 import ./level { Level, lifelines_at, spare_moves_at }
 import ./park { Park }
@@ -17,6 +17,7 @@ pub type Game {
   pub readonly lifelines: u8?,  // Those that are left, or none in practice, which has no limit.
   has_hint: Bool = false,  // A hint has been given since the last move or undo.
   pub readonly was_helped: Bool = false,  // The player has had a hint, or taken a move back.
+  pub readonly is_retry: Bool = false,  // It began from a move of a finished game.
 }
   claim is_played_out(@puzzle.solution, @side, @history)
   claim @history.size % 2 == 1 or @history[@history.size - 1].is_hug()
@@ -35,7 +36,7 @@ pub type Game {
   // Nothing gives back a lifeline, or forgets that there was help.
   claim every method { (@lifelines else 0) <= ((old @lifelines) else 0) }
   claim every method {
-    @level == old @level and (@was_helped or not old @was_helped)
+    @level == old @level and @is_retry == old @is_retry and (@was_helped or not old @was_helped)
   }
 
 spec fn last_move(level: Level, side: Side, par: Int) -> Int {
@@ -61,6 +62,7 @@ pub fn Game.new(take puzzle: Puzzle, side: Side, level: Level = :practice) -> Ga
     and not result.is_over()
     and not result.was_helped
     and not result.has_hint
+    and not result.is_retry
 
   // Both sides start on the puzzle's squares, and the player goes first.
   claim result.position() == Position { ..(old puzzle).start, turn: side }
@@ -153,7 +155,7 @@ pub fn Game.winner(self) -> Side? {
 // Says whether a slip still stands. The computer never gives back what one cost.
 pub fn Game.has_slipped(self) -> Bool { @moves_made() + @moves_left() != @par() }
 
-pub fn Game.is_perfect(self) -> Bool { not @has_slipped() and not @was_helped }
+pub fn Game.is_perfect(self) -> Bool { not @has_slipped() and not @was_helped and not @is_retry }
 
 // Returns what a hint would say, or none once the game is over. The player has to `ask_for_hint`.
 pub fn Game.hint(self) -> Move? {

@@ -58,6 +58,7 @@ fn converse(take game: Game) fails io.Error {
       :level(level) => begin(edit game, edit score, none, game.side, level)
       :list_levels => narrator.levels()
       :review => narrator.review(game)
+      :retry(number) => retry(edit game, edit score, number)
       :score => narrator.scoreboard(score, game)
       :look => narrator.scene(game)
       :help => narrator.help
@@ -78,6 +79,7 @@ fn begin(
 ) -> Text {
   // A new game leaves the score as it was, apart from one loss if the old game was under way.
   spec was_under_way = (old game).level != :practice
+    and not (old game).is_retry
     and not (old game).is_over()
     and ((old game).moves_made() > 0 or (old game).lifelines != (old game).level.lifelines)
   claim every at: Level {
@@ -94,6 +96,13 @@ fn begin(
   }
 
   notice + narrator.opening(game)
+}
+
+fn retry(edit game: Game, edit score: Score, wanted: Int?) -> Text {
+  number = game.check_retry(wanted) catch reason { return narrator.retry_refusal(reason) }
+  score.leave(game)
+  game = Game.retry_of(game, number)
+  narrator.retry_opening(game)
 }
 
 fn play(edit game: Game, move: Move) -> Text {

@@ -22,7 +22,8 @@ fn printed_by(arguments: Str, stages: [Str]) -> List<Text> {
   var lines = List<Str>()
   for stage in stages {
     lines.push("---")  // The answer to this shows where the stage begins.
-    if stage.starts_with("level ") { lines.push(stage) } else { lines.extend(stage.words().list()) }
+    is_one_command = stage.starts_with("level ") or stage.starts_with("retry ")
+    if is_one_command { lines.push(stage) } else { lines.extend(stage.words().list()) }
   }
 
   printed = transcript(arguments, lines)
@@ -56,6 +57,10 @@ fn harmless_lines(game: Game) -> List<(Text, Text)> {
     ("dance", narrator.not_understood),
     ("park -1", narrator.not_understood),
     ("level silly", narrator.levels()),
+    (
+      "retry 0",
+      narrator.retry_refusal(if game.is_over() { :no_such_move(game.par()) } else { :not_over }),
+    ),
   ]
   for side in Side.all {
     for move in graph.moves_of(side) {
@@ -556,5 +561,109 @@ test "practice has no sunset, lifelines or score" with scenarios {
     for words in ["sunset", "lifeline", "You win", left_unfinished] {
       expect not printed.join("").contains(words)
     }
+  })
+}
+
+const retry_notice = "This is a retry, and it isn't scored.\n"
+
+// Returns the last park that was drawn, and all that follows it.
+fn last_scene(printed: Str) -> Text {
+  "\n{printed.split_text("\n\n").list().last() else panic("a split has a part")}"
+}
+
+fn score_of(level: Str, tally: Str) -> Text {
+  no_score.replace("{level}: 0 wins and 0 losses", "{level}: {tally}")
+}
+
+test "a retry goes on from before the blunder, and the first loss stands" with scenarios {
+  with_game(() => {
+    stages = ["e w", "s", "retry 3", "e e e n s e w e w", "review", "score"]
+    printed = printed_by("--park 6 --level medium", stages)
+    expect printed[2].contains("You lose.")
+    expect printed[3] == retry_notice + last_scene(printed[1]) and printed[3].contains("(S)")
+    expect printed[3].contains("\n9 moves until sunset, and 2 lifelines left.\nMove 3, par 14.")
+    expect printed[4].contains("SUNSET!") and printed[4].contains("You win!")
+    expect printed[5] == "{west_slip}\n"
+    expect printed[6] == score_of("medium", "0 wins and 1 loss")
+  })
+}
+
+test "a retry is never perfect, but the game after it can be" with scenarios {
+  with_game(() => {
+    printed = printed_by("--park 6 --level hard", [
+      "e w e e e n s e w e w n w",
+      "retry 2",
+      "e e e s n s n s n w n w",
+      "review",
+      "again e e e e s n s n s n w n w",
+      "score",
+    ])
+    expect printed[1].contains("You lose.")
+    expect printed[2].contains("\n12 moves until sunset, and 0 lifelines left.\nMove 2, par 14.")
+    expect printed[3].contains(
+      "That took 13 moves, and par is 14. Well played, on a retry.\nYou win!"
+    )
+    expect not printed[3].contains("perfect") and printed[4] == no_slips
+    expect printed[5].contains("A perfect sulk! You almost feel better.\nYou win!")
+    expect printed[6] == score_of("hard", "1 win and 1 loss")
+  })
+}
+
+test "leaving a retry halfway is no loss" with scenarios {
+  with_game(() => {
+    stages = ["ae wait ae ae ae ae bn be be be ae an aw", "retry 2", "ae", "next", "score"]
+    printed = printed_by("--park 6 --side friends --level hard", stages)
+    expect printed[1].contains("You lose.")
+    expect printed[2].contains("hug him in 12 moves, and no sooner.\n12 moves until sunset")
+    expect printed[4].starts_with("Leave Me") and not printed[4].contains("loss")
+    expect printed[5] == score_of("hard", "0 wins and 1 loss")
+  })
+}
+
+test "a retry refills the lifelines, and can be undone and retried" with scenarios {
+  with_game(() => {
+    stages = ["hint e hint w s", "retry 3", "undo", "w s", "retry 1", "score"]
+    printed = printed_by("--park 6 --level medium", stages)
+    expect printed[1].contains("0 lifelines left.") and printed[1].contains("You lose.")
+    expect printed[2].contains("and 2 lifelines left.\nMove 3,")
+    expect printed[3].contains("\n10 moves until sunset, and 1 lifeline left.\nMove 2,")
+    expect printed[4].contains("You lose.")
+    expect printed[5] == retry_notice + last_scene(printed[0])
+    expect printed[5].contains("\n11 moves until sunset, and 2 lifelines left.\nMove 1,")
+    expect printed[6] == score_of("medium", "0 wins and 1 loss")
+  })
+}
+
+test "a practice game can be retried, but only once it's over" with scenarios {
+  with_game(() => {
+    printed = printed_by("--park 6", ["e w", "retry 1", "look", "s", "retry 2"])
+    expect printed[2] == "There's no retry until the game is over.\n"
+    expect printed[3] == last_scene(printed[1]) and printed[3].contains("Move 3,")
+    expect printed[5].starts_with(retry_notice) and not printed[5].contains("sunset")
+    expect printed[5].contains("\"A hug within 13 moves, we promise!\"\nMove 2, par 14.")
+  })
+}
+
+test "a retry needs the number of a move, and the first win stands" with scenarios {
+  with_game(() => {
+    printed = printed_by("--park 6 --level hard", [
+      "e e e e s n s n s n w n w",
+      "retry",
+      "retry 0",
+      "retry 14",
+      "retry x",
+      "look",
+      "retry 13",
+      "w",
+      "score",
+    ])
+    for answer in printed[2..6] {
+      expect answer == "Type retry and the number of a move, from 1 to 13.\n"
+    }
+
+    expect printed[6] == last_scene(printed[1]) and printed[6].contains("A perfect sulk!")
+    expect printed[7].contains("\n1 move until sunset, and 0 lifelines left.\nMove 13,")
+    expect printed[8].contains("You win!") and not printed[8].contains("perfect")
+    expect printed[9] == score_of("hard", "1 win and 0 losses")
   })
 }

@@ -1,6 +1,6 @@
 // Everything that the game says.
 import ./command
-import ./game { Game, Slip }
+import ./game { Game, RetryRefusal, Slip }
 import ./level { Level }
 import ./picture
 import ./rules { Move, Position, Refusal }
@@ -77,6 +77,15 @@ pub fn opening(game: Game) -> Text {
     {levels()}
     {scene(game)}
     """
+}
+
+pub fn retry_opening(game: Game) -> Text { "This is a retry, and it isn't scored.\n{scene(game)}" }
+
+pub fn retry_refusal(reason: RetryRefusal) -> Text {
+  match reason {
+    :not_over => "There's no retry until the game is over."
+    :no_such_move(last) => "Type retry and the number of a move, from 1 to {last}."
+  }
 }
 
 pub fn levels() -> Text {
@@ -210,6 +219,7 @@ fn finale(last: Position) -> Text {
 }
 
 fn verdict(game: Game) -> Str {
+  if game.is_retry and not game.has_slipped() { return "Well played, on a retry." }
   if game.was_helped and not game.has_slipped() { return "Well played, with a little help." }
   match (game.side, game.is_perfect()) {
     (:sulker, true) => "A perfect sulk! You almost feel better."

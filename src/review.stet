@@ -84,7 +84,8 @@ pub proof fn slips_decide_the_winner(game: Game) {
 }
 
 pub proof fn perfect_means_no_slip_and_no_help(game: Game) {
-  claim game.is_perfect() == (total_cost(game, game.moves_made()) == 0 and not game.was_helped)
+  claim game.is_perfect()
+    == (total_cost(game, game.moves_made()) == 0 and not game.was_helped and not game.is_retry)
 
   costs_add_up(game, game.moves_made())
 }

@@ -21,10 +21,13 @@ pub fn Score.count(self, current: Game, level: Level, finish: Finish) -> Int {
 }
 
 pub fn is_loss_to_leave(game: Game) -> Bool {
-  game.level != :practice and not game.is_over() and (game.moves_made() > 0 or game.was_helped)
+  is_scored(game) and not game.is_over() and (game.moves_made() > 0 or game.was_helped)
 }
 
+fn is_scored(game: Game) -> Bool { game.level != :practice and not game.is_retry }
+
 fn finish_of(game: Game) -> Finish? {
+  if not is_scored(game) { return none }
   winner = try game.winner()
   if winner == game.side { :win } else { :loss }
 }
