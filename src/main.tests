@@ -667,3 +667,21 @@ test "a retry needs the number of a move, and the first win stands" with scenari
     expect printed[9] == score_of("hard", "1 win and 0 losses")
   })
 }
+
+test "a retry from after the slip that lost is refused, since it couldn't be won" with scenarios {
+  set_time_limit(120s)
+  (arguments, moves, slip) = each(
+    ("--level hard", "e w e e e n s e w e w n w", 2),
+    ("--level hard --side friends", "ae wait ae ae ae ae bn be be be ae an aw", 2),
+    // The first wait spends both spare moves, and it's the third that loses.
+    ("--level medium --side friends", "ae wait{" wait".repeat(13)}", 4),
+  )
+  with_game(() => {
+    stages: List<Text> = [moves, "retry {slip + 1}", "retry 13", "look", "retry {slip}"]
+    printed = printed_by("--park 6 {arguments}", stages)
+    expect printed[2]
+      == "Move {slip} lost the game, so you can't win from a later move. Try retry {slip}.\n"
+    expect printed[3] == printed[2] and printed[4] == last_scene(printed[1])
+    expect printed[5].starts_with(retry_notice) and printed[5].contains("Move {slip},")
+  })
+}

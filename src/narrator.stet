@@ -85,6 +85,8 @@ pub fn retry_refusal(reason: RetryRefusal) -> Text {
   match reason {
     :not_over => "There's no retry until the game is over."
     :no_such_move(last) => "Type retry and the number of a move, from 1 to {last}."
+    :already_lost(slip) =>
+      "Move {slip} lost the game, so you can't win from a later move. Try retry {slip}."
   }
 }
 
