@@ -25,7 +25,7 @@ Move 1, par 14. Which way? (n, e, s, w)
 - If he doubles back, he's under his cloud, `(S)`, and they can't reach him. But they can close his ways out, and he still has to step.
 - It's a hug, `@`, when he and a friend share a square.
 - Par is how many moves the chase lasts if nobody slips. After each move you see how many are left, and what a slip cost you.
-- A sulk or a hug is perfect if it had no slip, hint or undo.
+- A sulk or a hug is perfect if it had no slip, hint or undo, and wasn't a retry.
 
 | Type | To |
 |-|-|
@@ -37,6 +37,7 @@ Move 1, par 14. Which way? (n, e, s, w)
 | `next`, `park 7` | go to the next park, or to any other |
 | `level hard` | start this park over, on the same side, at that level |
 | `review` | list your slips, once the game is over |
+| `retry 9` | play a finished game again from just before its move 9 |
 | `score` | see this run's wins and losses at each level |
 | `look`, `help`, `quit` | see the park, read the rules, or go home |
 
@@ -53,7 +54,15 @@ The default level, `practice`, has no sunset, winner or score, and its hints and
 - **Each prompt** shows the moves until sunset and the lifelines left. It counts the moves to a hug only if the friends can force one by sunset. A game that you can't win any more still plays on.
 - **A lifeline** is spent by each hint or undo, and with none left they're refused. Repeating a hint before any further move or undo is free, and so is an undo with nothing to take back. An undo gives back the move's daylight, but never a lifeline. Each new game refills them.
 - **`review`** works after any game, practice included. It gives each slip's move number, what you played, its cost and what the hint would have been, and leaves out undone moves. If you lost, it marks the slip that first took the total past your spare moves.
-- **`score`** counts each game once. Starting a new game in the middle of another is a loss at the old level, if you had moved or spent a lifeline.
+- **`score`** counts each game once, and leaves out retries. Starting a new game in the middle of another is a loss at the old level, if you had moved or spent a lifeline.
+
+## Retrying
+Once a game is over, at any level, `retry N` starts a new game just before its move N, in the same park, on the same side and at the same level. N is a move's number, as the prompt and `review` give it.
+
+- The moves before N stand, and `review` and `undo` treat them like any others. Par and sunset are where they were, and the lifelines are refilled.
+- A retry is won or lost as usual, and can itself be retried. It's never perfect, and never counts in the score, even if you leave it halfway. The first game's result stands. `again`, `swap`, `next`, `park` and `level` start an ordinary game from move 1.
+- It's refused before the game is over, and if N is missing or isn't a move of that game. A refusal changes nothing.
+- Every game with a sunset can be won. So if you lost, you can retry the slip that `review` marks, or any earlier move, but a later one is refused.
 
 ## What's proved
 For every park and every way of playing:

@@ -216,7 +216,7 @@ test "a sulker blunders into a hug, and takes it back" with scenarios {
       +---------------------+
       HUG! The sulker walks straight into Abe's arms.
       That took 2 moves, and par is 14. You had more sulk left in you.
-      What now? (undo, again, swap, next, quit)
+      What now? (undo, review, retry, again, swap, next, quit)
       The hug has been delivered.
       The hug has been delivered.
 
@@ -398,7 +398,7 @@ test "a sulker who never slips wins at hard" with scenarios {
       Alone at last, the sulker watches his cloud turn pink, and smiles.
       That took 13 moves, and par is 14. A perfect sulk! You almost feel better.
       You win!
-      What now? (review, score, again, swap, next, quit)
+      What now? (review, retry, score, again, swap, next, quit)
 
       """)
     expect printed[2] == is_final.repeat(3)
@@ -639,6 +639,7 @@ test "a practice game can be retried, but only once it's over" with scenarios {
     printed = printed_by("--park 6", ["e w", "retry 1", "look", "s", "retry 2"])
     expect printed[2] == "There's no retry until the game is over.\n"
     expect printed[3] == last_scene(printed[1]) and printed[3].contains("Move 3,")
+    expect printed[4].ends_with("What now? (undo, review, retry, again, swap, next, quit)\n")
     expect printed[5].starts_with(retry_notice) and not printed[5].contains("sunset")
     expect printed[5].contains("\"A hug within 13 moves, we promise!\"\nMove 2, par 14.")
   })

@@ -15,7 +15,7 @@ pub const help = """
     But then they can close his ways out, and he still has to step.
     It's a hug when he and a friend share a square: @.
     Par is how many moves the chase lasts if nobody slips.
-    A game is perfect if it had no slip, hint or undo.
+    A game is perfect if it had no slip, hint or undo, and wasn't a retry.
 
   Practice has no winner. At any other level, the friends go home at sunset.
     They win with a hug by then, and otherwise the sulker wins.
@@ -29,6 +29,11 @@ pub const help = """
     An undo gives back the move's daylight, but never a lifeline.
     Leaving a game for a new one is a loss, if you've moved or spent a lifeline.
 
+  Once a game is over, you can retry it from just before any of its moves.
+    The earlier moves stand, sunset stays put, and your lifelines are refilled.
+    If you lost, you can retry the slip that lost the game, but no later move.
+    A retry never counts in the score, even if you leave it halfway.
+
   n, e, s, w    step as the sulker (or north, up and so on)
   a n, b w      step as Abe or Bea (or just an, bw)
   wait          keep both friends still
@@ -38,6 +43,7 @@ pub const help = """
   next, park 7  go to the next park, or to any other
   level easy    start over at a level: practice, easy, medium or hard
   review        list your slips, once the game is over
+  retry 9       play a finished game again from its move 9, unscored
   score         show this run's wins and losses
   look          show the park again
   quit          go home
@@ -195,13 +201,13 @@ fn allowance(game: Game) -> Text {
 fn ending(game: Game) -> Text {
   tally = "That took {moves(game.moves_made())}, and par is {game.par()}. {verdict(game)}"
   winner = game.winner()
-    else return "{finale(game.position())}\n{tally}\nWhat now? (undo, again, swap, next, quit)"
+    else return "{finale(game.position())}\n{tally}\nWhat now? (undo, review, retry, again, swap, next, quit)"
 
   """
     {finale(game.position())}
     {tally}
     {if winner == game.side { "You win!" } else { "You lose." }}
-    What now? (review, score, again, swap, next, quit)
+    What now? (review, retry, score, again, swap, next, quit)
     """
 }
 
