@@ -92,7 +92,7 @@ The proofs about play begin once a line has been read as a command, and stop bef
 ## What's only tested
 - Reading what you type, that each command does its job, and the exit codes.
 - Drawing the park, and the words and numbers that are printed. Games are checked move by move until every hint and every reply has come up.
-- That a finished game is scored as a win or a loss at its own level, and that parks, hints and replies are the same at every level. test/levels.py checks these, and what's printed at each level, against a plain model over 10,000 random commands.
+- That a finished game is scored as a win or a loss at its own level, and that parks, hints and replies are the same at every level. test/levels.py checks these, and what's printed at each level, against a plain model over 25,000 random commands.
 - That the search for a good park ends, and that a park's number always gives the same park. test/parks.py checks 32 numbers. slow/all_parks.sh checks all those below 10,000, and has to be run by hand after a change to how parks or starts are chosen. A search takes about a quarter of a second on average.
 
 The solver's counts are also compared with a separate, plain version of the game.

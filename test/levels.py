@@ -58,6 +58,7 @@ class Game:
         self.moves = []  # Each is what was played, its cost and the hint.
         self.has_hint = False
         self.result = None
+        self.is_retry = False
 
     def best_move(self):
         return re.search(r"\((.+)\)", ask(practice, "hint"))[1]
@@ -78,8 +79,8 @@ class Game:
             winner = "friends" if "HUG!" in expected else "sulker"
             self.result = "win" if winner == self.side else "lose"
             assert (self.result == "win") == (sum(cost for _, cost, _ in self.moves) <= self.spare)
-            score[self.level, self.result] += 1
-            endings.add((self.side, self.level, self.result))
+            score[self.level, self.result] += not self.is_retry
+            endings.add((self.side, self.level, self.result, self.is_retry))
         self.check_scene(answer)
 
     def check_hint(self, answer):
@@ -115,7 +116,7 @@ class Game:
             assert caption.startswith("HUG!" if "HUG!" in expected else "SUNSET!")
             assert f"\nYou {self.result}" in caption
             has_slipped = any(cost for _, cost, _ in self.moves)
-            assert ("perfect" in caption) == (not has_slipped and not self.was_helped())
+            assert ("perfect" in caption) == (not has_slipped and not self.was_helped() and not self.is_retry)
             return
         count, question = expected.splitlines()
         if len(self.moves) + int(re.search(r"\d+", count)[0]) > self.sunset:
@@ -136,8 +137,28 @@ class Game:
                 needs_mark = False
         return lines or ["There are no slips to review."]
 
+    def check_retry(self, word, answer):
+        if not self.result:
+            assert answer == "There's no retry until the game is over.\n"
+            return
+        if not word.isdigit() or not 1 <= int(word) <= len(self.moves):
+            assert answer == f"Type retry and the number of a move, from 1 to {len(self.moves)}.\n"
+            return
+        total = 0
+        for slip, (_, cost, _) in enumerate(self.moves[: int(word) - 1], 1):
+            total += cost
+            if total > self.spare:
+                assert answer == f"Move {slip} lost the game, so you can't win from a later move. Try retry {slip}.\n"
+                return
+        del self.moves[int(word) - 1 :]
+        for line in ["again"] + [played for played, _, _ in self.moves]:
+            ask(practice, line)
+        self.lifelines, self.has_hint, self.result, self.is_retry = LIFELINES[self.level], False, None, True
+        assert answer.startswith("This is a retry, and it isn't scored.\n\n+-")
+        self.check_scene(answer)
+
     def check_new_game(self, line, answer):
-        is_loss = not self.result and bool(self.moves or self.was_helped())
+        is_loss = not self.result and not self.is_retry and bool(self.moves or self.was_helped())
         assert (f"counts as a loss at {self.level}." in answer) == is_loss
         score[self.level, "lose"] += is_loss
         ask(practice, "again" if line.startswith("level") else line)
@@ -150,6 +171,8 @@ class Game:
 
 def random_line(game):
     if rng.random() < (0.3 if game.result else 0.02):
+        return f"retry {rng.choice(['', 'x', *range(len(game.moves) + 2)])}"
+    if rng.random() < (0.3 if game.result else 0.02):
         if rng.random() < 0.02:  # Making a park is slow.
             return rng.choice(["next", "park 18"])
         return rng.choice(["again", "swap", f"level {rng.choice(list(LIFELINES))}"])
@@ -161,11 +184,13 @@ def random_line(game):
 rng, score, endings = random.Random(0), collections.Counter(), set()
 with start() as practice, start("--level", "easy") as program:
     game = Game("sulker", "easy")
-    for _ in range(10_000):
+    for _ in range(25_000):
         line = random_line(game)
         answer = ask(program, line)
         if line.startswith(("again", "swap", "next", "park", "level")):
             game = game.check_new_game(line, answer)
+        elif line.startswith("retry"):
+            game.check_retry(line.removeprefix("retry "), answer)
         elif line == "look":
             game.check_scene(answer)
         elif line == "review":
@@ -183,4 +208,4 @@ with start() as practice, start("--level", "easy") as program:
         else:
             game.check_move(line, answer)
 
-assert len(endings) == 12, "each side should have won and lost at each level"
+assert len(endings) == 24, "each side should have won and lost at each level, with and without a retry"

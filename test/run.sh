@@ -25,3 +25,12 @@ tail -n 1 out | grep -q '^Move 20001, par 13\.'
 # Starting over doesn't copy the solved park. This takes a second, and took 100 with a copy.
 yes "$(printf 'e\nagain\nscore')" | head -n 60000 | timeout 30 "$PROGRAM" --park 6 --level hard > out
 test "$(tail -n 1 out)" = 'At hard: 0 wins and 20,000 losses.'
+
+# A retry doesn't copy it either, or go back over a long game. In practice, no slip rules one out.
+{
+  yes wait | head -n 50000
+  printf '%s\n' ae ae an ae ae bn be be be be be bs bs
+  yes "$(printf 'retry 50013\nbs')" | head -n 40000
+} | timeout 30 "$PROGRAM" --park 6 --side friends > out
+test "$(grep -c '^This is a retry' out)" = 20000
+test "$(grep -c '^That took 50,013 moves' out)" = 20001
