@@ -4,12 +4,12 @@ must not panic
 import cli
 import io
 import ./command
-import ./game { Game }
+import ./game { Game, may_retry }
 import ./level { Level }
 import ./narrator
 import ./puzzle { Puzzle }
 import ./rules { Move, Side }
-import ./score { Score, is_loss_to_leave }
+import ./score { Finish, Score, is_loss_to_leave }
 
 // A park that's picked at random has a short number, which is easy to pass on.
 const random_park_count = 10_000
@@ -88,6 +88,8 @@ fn begin(
         == if was_under_way and at == (old game).level { 1 } else { 0 }
   }
 
+  claim not game.is_retry and game.moves_made() == 0
+
   notice: Text = if is_loss_to_leave(game) { "{narrator.forfeit(game.level)}\n" } else { "" }
   score.leave(game)
   match take puzzle {
@@ -99,6 +101,19 @@ fn begin(
 }
 
 fn retry(edit game: Game, edit score: Score, wanted: Int?) -> Text {
+  // Retrying never changes the score, and a refused retry changes nothing at all.
+  claim every at: Level {
+    every finish: Finish {
+      score.count(game, at, finish) == (old score).count(old game, at, finish)
+    }
+  }
+
+  claim if wanted is some(number) and may_retry(old game, number) {
+    game.is_retry and game.moves_made() == number - 1
+  } else {
+    identical(game, old game) and identical(score, old score)
+  }
+
   number = game.check_retry(wanted) catch reason { return narrator.retry_refusal(reason) }
   score.leave(game)
   game = Game.retry_of(game, number)

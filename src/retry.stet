@@ -3,8 +3,16 @@ part of game
 
 pub type RetryRefusal = not_over | no_such_move(last: Int) | already_lost(slip: Int)
 
+// The game is over, it had that move, and the slips before that move hadn't yet lost it.
+pub spec fn may_retry(game: Game, number: Int) -> Bool {
+  game.is_over() and 1 <= number <= game.moves_made() and not is_overspent(game, number - 1)
+}
+
 // Returns the number if that move may be retried, and otherwise fails with a RetryRefusal.
 pub fn Game.check_retry(self, wanted: Int?) -> Int {
+  claim succeeds == (wanted is some(number) and may_retry(self, number))
+  claim if succeeds { wanted == result }
+
   if not @is_over() { fail RetryRefusal.not_over }
   number = wanted else fail RetryRefusal.no_such_move(@moves_made())
   if number < 1 or number > @moves_made() { fail RetryRefusal.no_such_move(@moves_made()) }
@@ -16,14 +24,66 @@ pub fn Game.check_retry(self, wanted: Int?) -> Int {
 
 // Returns the number of the slip that the review marks.
 fn Game.losing_move(self) -> Int? {
+  proved require @is_over()
+  claim every moves in 0..=@moves_made() {
+    is_overspent(self, moves) == (result is some(slip) and slip <= moves)
+  }
+
+  proof if @level != :practice { slips_decide_the_winner(self) }
+  prove every later in 0..=@moves_made() {
+    every earlier in 0..=later { total_cost(self, earlier) <= total_cost(self, later) }
+  } by {
+    total_cost_never_falls(self, earlier, later)
+  }
+
   if @winner() != @side.other() { return none }  // This spares a long practice game its review.
   (try @review()).first_where(slip => slip.lost_the_game)?.number
 }
 
-// Starts just before the move with that number, which has passed `check_retry`.
+// Starts a new game just before the move with that number.
 pub fn Game.retry_of(take finished: Game, number: Int) -> Game {
+  proved require may_retry(finished, number)
+
+  // The earlier moves stand, and play goes on from the very position that the move was made in.
+  spec first = old finished
+  claim result.history.is_prefix_of(first.history) and result.moves_made() == number - 1
+  claim result.position() == first.history[2 * number - 2] and result.position().turn == first.side
+  claim result.is_retry and not result.is_over()
+
+  claim identical(result.puzzle, first.puzzle)
+    and result.side == first.side
+    and result.level == first.level
+  claim result.par() == first.par() and result.sunset() == first.sunset()
+  claim if first.level != :practice {
+    result.lifelines is some(left) and left == lifelines_at(first.level)
+  }
+
+  claim not result.was_helped and not result.has_hint
+
   Game { puzzle, side, level, history, .. } = take finished
   var earlier = history
   earlier.truncate(2 * number - 1)
   Game { puzzle, side, level, history: earlier, lifelines: level.lifelines, is_retry: true }
+}
+
+// Every retry with a sunset can be won without a lifeline. This is only here for its claims.
+pub fn retry_can_be_won(take finished: Game, number: Int) -> Bool {
+  proved require finished.level != :practice
+  claim terminates
+  claim if may_retry(old finished, number) { succeeds and result }
+
+  _ = finished.check_retry(number)
+  proof costs_add_up(finished, number - 1)
+  var game = Game.retry_of(finished, number)
+  spec start = game
+  while game.hint() is some(best) {
+    invariant game.side == start.side and game.level == start.level and game.par() == start.par()
+    invariant game.lifelines == start.lifelines
+    invariant game.moves_made() + game.moves_left() == start.moves_made() + start.moves_left()
+    decreases game.moves_left()
+
+    _ = game.play(best)
+  }
+
+  game.winner() == game.side and game.lifelines == game.level.lifelines
 }

@@ -16,6 +16,9 @@ pub fn Score.leave(edit self, game: Game) {
 
 // Counts the games that finished that way at that level, including the current one.
 pub fn Score.count(self, current: Game, level: Level, finish: Finish) -> Int {
+  // However a retry goes, it adds nothing.
+  claim if current.is_retry { result == @earlier.count(each => each == (level, finish)) }
+
   earlier = @earlier.count(each => each == (level, finish))
   if current.level == level and finish_of(current) == finish { earlier + 1 } else { earlier }
 }

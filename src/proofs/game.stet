@@ -14,3 +14,11 @@ proof fn costs_add_up(game: Game, moves: Int) {
     computer_loses_no_turn(game, 2 * moves - 2, min(2 * moves, game.history.size - 1))
   }
 }
+
+proof fn total_cost_never_falls(game: Game, earlier: Int, later: Int) {
+  require 0 <= earlier <= later <= game.moves_made()
+  decreases later
+  claim total_cost(game, earlier) <= total_cost(game, later)
+
+  if earlier < later { total_cost_never_falls(game, earlier, later - 1) }
+}
