@@ -13,6 +13,7 @@ proof fn way_back_is_real(park: Park, position: Position, back: Move, earlier: P
     :wait => :wait
   }
 
+  // The prover can find this move by itself, but naming it shows why the claim holds.
   prove earlier.attempt(park, forward) == :allowed(position)
 }
 
