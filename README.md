@@ -78,11 +78,14 @@ For every park and every way of playing:
 - An undo takes back exactly one move, along with the counts that followed it. Neither a move nor an undo changes the park, your side or par.
 - Sunset comes when the rule above says, and no move is played after it. A hug by then wins for the friends, and otherwise the sulker wins. Moves, hints and undos are then refused.
 - The test that decides whether to promise a hug passes exactly when the friends can force one by sunset.
-- You can win every game with a sunset, on either side, without a lifeline. Played to its end, you win exactly when the slips that you haven't undone cost no more than the spare moves in all.
+- You can win every game with a sunset, retries included, on either side, without a lifeline. Played to its end, you win exactly when the slips that you haven't undone cost no more than the spare moves in all.
 - A game starts with its level's lifelines, and none ever comes back. Each undo that takes back a move spends one, and so does each hint that isn't a repeat. With none left they're refused, and change nothing.
-- A game is perfect exactly when it had no slip, hint or undo.
+- A game is perfect exactly when it had no slip, hint or undo, and wasn't a retry.
 - There's a review exactly when the game is over. It has all the slips that stand, in order, each with the move played, its cost and the hint. It marks just the slip that lost the game, if any did.
-- Starting a new game leaves the score as it was, apart from one loss at the old level if that game was under way.
+- Starting a new game leaves the score as it was, apart from one loss at the old level if that game was under way and wasn't a retry.
+- A retry is accepted exactly when the game is over, it had that move, and the slips before that move hadn't lost it. A refused one changes nothing.
+- A retry goes on from exactly the position before that move, cloud and all. It keeps the earlier moves, the park, your side, the level, par and sunset, and has its level's lifelines.
+- Starting, playing or leaving a retry never changes the score. The other ways to start a game give an ordinary one, from move 1.
 - The solver always finishes, and gives up on a park only if it has a position from which the hug can't be forced.
 - A random park's number is below 10,000.
 - The game's code never panics, whatever you type. It can still run out of memory, or be unable to print.
