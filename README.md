@@ -65,35 +65,45 @@ Once a game is over, at any level, `retry N` starts a new game just before its m
 - Every game with a sunset can be won. So if you lost, you can retry the slip that `review` marks, or any earlier move, but a later one is refused.
 
 ## What's proved
-For every park and every way of playing:
+These rules are proved for every park and every way of playing. Reading your command, handing it to the right rule and printing the answer are only tested.
+
+**Moving**
 - The cloud is exactly where the sulker stood two moves earlier. At first it follows two steps that he took before the game began.
 - A friend never walks under the cloud or onto the other friend. Nobody ends up in a tree, and a turn is at most one step.
-- Until the game is over, every move that the rules allow is accepted, and takes the person that it names the way that it says. A forbidden move changes nothing.
-- The count is exact: the friends can force a hug in that many moves, and no fewer.
-- The computer's friends deliver the hug within every count that they've promised.
-- The computer's sulker is never hugged sooner than any count has said, so he holds out as long as possible.
+- Until the game is over, every move that the rules allow is accepted, and moves the right person the right way. A forbidden move changes nothing.
+- An undo takes back exactly one move, with the computer's reply. Neither a move nor an undo changes the park, your side or par.
+
+**Counts and hints**
+- The count of moves to the hug is exact: the friends can force one in that many moves, and no fewer.
+- The computer's friends keep every promise, unless you undo or retry to before they made it.
+- The computer's sulker holds out as long as possible, so he's never hugged sooner than the count says.
 - A hint is an allowed move, and no other move does better.
-- Both sides start on the same squares. The friends are at least three steps from the sulker, he isn't under his cloud, and everyone has grass on at least three sides.
-- Par is the exact count at the start, and is at least 10.
-- An undo takes back exactly one move, along with the counts that followed it. Neither a move nor an undo changes the park, your side or par.
-- Sunset comes when the rule above says, and no move is played after it. A hug by then wins for the friends, and otherwise the sulker wins. Moves, hints and undos are then refused.
-- The test that decides whether to promise a hug passes exactly when the friends can force one by sunset.
-- You can win every game with a sunset, retries included, on either side, without a lifeline. Played to its end, you win exactly when the slips that you haven't undone cost no more than the spare moves in all.
+
+**Winning**
+- Sunset comes when "Playing to win" says, and no move is played after it. A hug by then wins for the friends, and otherwise the sulker wins. Moves, hints and undos are then refused.
+- The friends promise a hug exactly when they can force one by sunset.
+- You can win every game with a sunset, retries included, on either side, without a lifeline. If you play to the end, you win exactly when the slips that you haven't undone cost no more than your spare moves in all.
 - A game starts with its level's lifelines, and none ever comes back. Each undo that takes back a move spends one, and so does each hint that isn't a repeat. With none left they're refused, and change nothing.
 - A game is perfect exactly when it had no slip, hint or undo, and wasn't a retry.
-- There's a review exactly when the game is over. It has all the slips that stand, in order, each with the move played, its cost and the hint. It marks just the slip that lost the game, if any did.
-- Starting a new game leaves the score as it was, apart from one loss at the old level if that game was under way and wasn't a retry.
+- There's a review exactly when the game is over. It lists the slips that you haven't undone, in order, each with the move played, its cost and the hint. It marks just the slip that lost the game, if any did.
+- Starting a new game leaves the score as it was, apart from one loss at the old level if you left a scored game after moving or spending a lifeline. Scoring a finished game is only tested.
+
+**Retrying**
 - A retry is accepted exactly when the game is over, it had that move, and the slips before that move hadn't lost it. A refused one changes nothing.
-- A retry goes on from exactly the position before that move, cloud and all. It keeps the earlier moves, the park, your side, the level, par and sunset, and has its level's lifelines.
+- A retry goes on from exactly the position before that move, cloud and all. It keeps the earlier moves, the park, your side, the level, par and sunset, and its lifelines are refilled.
 - Starting, playing or leaving a retry never changes the score. The other ways to start a game give an ordinary one, from move 1.
+
+**Parks**
+- Both sides start on the same squares. The friends are at least three steps from the sulker, he isn't under his cloud, and everyone has grass on at least three sides.
+- Par is the exact count at the start, and is at least 10.
+- Each park is checked against those two rules as it's made, and one that fails is replaced. That a good park is ever found is only tested.
 - The solver always finishes, and gives up on a park only if it has a position from which the hug can't be forced.
 - A random park's number is below 10,000.
-- The game's code never panics, whatever you type. It can still run out of memory, or be unable to print.
 
-The proofs about play begin once a line has been read as a command, and stop before the answer is put into words. The rules for a start and for a par of 10 are checked on each park as it's made, and one that fails is replaced. What's proved is that none gets past that check, and not that a good park is ever found.
+The game never crashes, whatever you type, unless it runs out of memory or can't print.
 
 ## What's only tested
-- Reading what you type, that each command does its job, and the exit codes.
+- Reading what you type, handing each command to the right rule, and the exit codes. That includes which park, side and level a new game gets, unless it's a retry.
 - Drawing the park, and the words and numbers that are printed. Games are checked move by move until every hint and every reply has come up.
 - That a finished game is scored as a win or a loss at its own level, and that parks, hints and replies are the same at every level. test/levels.py checks these, and what's printed at each level, against a plain model over 25,000 random commands.
 - That the search for a good park ends, and that a park's number always gives the same park. test/parks.py checks 32 numbers. slow/all_parks.sh checks all those below 10,000, and has to be run by hand after a change to how parks or starts are chosen. A search takes about a quarter of a second on average.
