@@ -686,3 +686,17 @@ test "a retry from after the slip that lost is refused, since it couldn't be won
     expect printed[5].starts_with(retry_notice) and printed[5].contains("Move {slip},")
   })
 }
+
+test "u is refused like d, l and r, and the game can still be perfect" with scenarios {
+  (before, after) = ("e e e e s".words().list(), "up s n s n w".words().list())
+  with_game(() => {
+    start = transcript("--park 6 --level medium", before)
+    printed =
+      transcript("--park 6 --level medium", before + ["u", "U", "d", "l", "r", "look"] + after)
+    refusals = "I didn't follow that. Type help for the commands.\n".repeat(5)
+    expect start.contains("\n6 moves until sunset, and 2 lifelines left.\nMove 6,")
+    expect printed.starts_with(start + refusals + last_scene(start))
+    expect printed.contains("A perfect sulk! You almost feel better.\nYou win!")
+    expect not narrator.help.contains("just u")
+  })
+}
