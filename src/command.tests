@@ -40,17 +40,38 @@ test "a park's number has to be in range" {
   expect parse(each("park", "park -1", "park x", "park 18446744073709551616")) is none
 }
 
+const direction_words: List<(Direction, Text)> = [
+  (:north, "n north up"),
+  (:east, "e east right"),
+  (:south, "s south down"),
+  (:west, "w west left"),
+]
+
 test "every word for a direction works, for everyone" {
-  (way, words) = each(
-    (Direction.north, "n north up"),
-    (Direction.east, "e east right"),
-    (Direction.south, "s south down"),
-    (Direction.west, "w west left"),
-  )
+  (way, words) = each(direction_words)
   for word in words.words() {
     expect parse(word) == :move(:step(:sulker, way))
     for name in ["a", "a ", "abe "] { expect parse("{name}{word}") == :move(:step(:abe, way)) }
     for name in ["b", "b ", "bea "] { expect parse("{name}{word}") == :move(:step(:bea, way)) }
+  }
+}
+
+test "a shortened direction is a step that way, or else no command at all" {
+  (way, words) = each(direction_words)
+  (person, name) = each(
+    (Person.sulker, ""),
+    (Person.abe, "a"),
+    (Person.abe, "a "),
+    (Person.bea, "b"),
+    (Person.bea, "b "),
+  )
+  for word in words.words() {
+    for size in 1..word.size {
+      line = "{name}{word.first_bytes(size)}"
+      for typed in [line, line.upper_ascii()] {
+        if parse(typed) is some(wanted) { expect wanted == :move(:step(person, way)) }
+      }
+    }
   }
 }
 
