@@ -26,7 +26,7 @@ pub fn parse(line: Str) -> Command? {
   match lower.words().list() {
     [] | ["look"] => :look
     ["hint" | "h"] => :hint
-    ["undo" | "u"] => :undo
+    ["undo"] => :undo
     ["again"] => :again
     ["swap"] => :swap
     ["next"] => :next

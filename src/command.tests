@@ -13,7 +13,6 @@ test parse {
   "hint"      => :hint
   "h"         => :hint
   "undo"      => :undo
-  "u"         => :undo
   "again"     => :again
   "swap"      => :swap
   "next"      => :next

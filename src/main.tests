@@ -101,7 +101,7 @@ test "help explains the game, and nothing is read after quit" with scenarios {
 
 test "the short commands do what the long ones do" with scenarios {
   with_game(() => {
-    short = transcript("--park 6", ["h", "right", "u", "up", "q", "look"])
+    short = transcript("--park 6", ["h", "right", "undo", "up", "q", "look"])
     expect short == transcript("--park 6", ["hint", "e", "undo", "n"])
     expect not short.contains(narrator.not_understood)
   })

@@ -38,7 +38,7 @@ pub const help = """
   a n, b w      step as Abe or Bea (or just an, bw)
   wait          keep both friends still
   hint          name a best move (or just h)
-  undo          take back a move (or just u)
+  undo          take back a move
   again, swap   start this park over, on the same side or the other
   next, park 7  go to the next park, or to any other
   level easy    start over at a level: practice, easy, medium or hard
