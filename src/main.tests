@@ -700,3 +700,14 @@ test "u is refused like d, l and r, and the game can still be perfect" with scen
     expect not narrator.help.contains("just u")
   })
 }
+
+test "a refused retry doesn't say that a game can't be won, when undos could win it"
+    with scenarios {
+  with_game(() => {
+    stages = ["e w e w e w e w", "retry 7", "review"]
+    printed = printed_by("--park 6 --level easy", stages)
+    expect printed[1].contains("You lose.")
+    expect printed[2] == "Move 4 lost the game, so you can't retry a later move. Try retry 4.\n"
+    expect printed[3].lines().map(line => line.first_bytes(7)) == ["Move 2:", "Move 4:", "Move 7:"]
+  })
+}
