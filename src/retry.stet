@@ -13,6 +13,20 @@ pub fn Game.check_retry(self, wanted: Int?) -> Int {
   claim succeeds == (wanted is some(number) and may_retry(self, number))
   claim if succeeds { wanted == result }
 
+  // The reason for a refusal is true, and so is its advice.
+  claim (fails :not_over) == not @is_over()
+  claim if fails :no_such_move(last) {
+    last == @moves_made() and not (wanted is some(number) and 1 <= number <= last)
+  }
+
+  claim if fails :already_lost(slip) {
+    wanted is some(number)
+      and slip < number <= @moves_made()
+      and may_retry(self, slip)
+      and is_overspent(self, slip)
+      and every later in slip + 1..=@moves_made() { not may_retry(self, later) }
+  }
+
   if not @is_over() { fail RetryRefusal.not_over }
   number = wanted else fail RetryRefusal.no_such_move(@moves_made())
   if number < 1 or number > @moves_made() { fail RetryRefusal.no_such_move(@moves_made()) }

@@ -148,7 +148,7 @@ class Game:
         for slip, (_, cost, _) in enumerate(self.moves[: int(word) - 1], 1):
             total += cost
             if total > self.spare:
-                assert answer == f"Move {slip} lost the game, so you can't win from a later move. Try retry {slip}.\n"
+                assert answer == f"Move {slip} lost the game, so you can't retry a later move. Try retry {slip}.\n"
                 return
         del self.moves[int(word) - 1 :]
         for line in ["again"] + [played for played, _, _ in self.moves]:
