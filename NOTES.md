@@ -1,7 +1,7 @@
 # Notes
 
 ## Open questions about the spec
-- Should `retry N` be allowed after the slip that lost the game? The ticket "Retry from a move" allows any move, but that new game couldn't be won without a lifeline, and at hard not at all. That breaks rule 8, which the ticket doesn't name, so such a retry is refused for now. For example, after `e w e e e n s e w e w n w` in park 6 at hard, `retry 2` works and `retry 3` doesn't. To allow it, rule 8 has to leave out retried games.
+None.
 
 ## Rules that must always hold
 1. The cloud is always exactly where the sulker stood two moves earlier.
@@ -11,7 +11,7 @@
 5. The count of moves to the finish is exact, and a hint is never worse than another move.
 6. The same seed always gives the same park, and a game that can be finished.
 7. A mistyped or forbidden move costs me nothing.
-8. I can win every game with a sunset, on either side, without a lifeline. Played to its end, I win exactly when the slips that I haven't undone cost no more than the spare moves in all.
+8. I can win every game with a sunset, retries included, on either side, without a lifeline. Played to its end, I win exactly when the slips that I haven't undone cost no more than the spare moves in all.
 9. The computer never promises a hug that sunset could prevent, and no move is played after sunset.
 10. I never get more lifelines in a game than its level gives.
 11. A retried game goes on from exactly the position that I had before that move, cloud and all.

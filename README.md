@@ -62,7 +62,7 @@ Once a game is over, at any level, `retry N` starts a new game just before its m
 - The moves before N stand, and `review` and `undo` treat them like any others. Par and sunset are where they were, and the lifelines are refilled.
 - A retry is won or lost as usual, and can itself be retried. It's never perfect, and never counts in the score, even if you leave it halfway. The first game's result stands. `again`, `swap`, `next`, `park` and `level` start an ordinary game from move 1.
 - It's refused before the game is over, and if N is missing or isn't a move of that game. A refusal changes nothing.
-- Every game with a sunset can be won. So if you lost, you can retry the slip that `review` marks, or any earlier move, but a later one is refused.
+- Every game with a sunset can be won without a lifeline. So if you lost, you can retry the slip that `review` marks, or any earlier move, but a later one is refused. `review` still lists the later slips.
 
 ## What's proved
 These rules are proved for every park and every way of playing. Reading your command, handing it to the right rule and printing the answer are only tested.
@@ -89,7 +89,7 @@ These rules are proved for every park and every way of playing. Reading your com
 - Starting a new game leaves the score as it was, apart from one loss at the old level if you left a scored game after moving or spending a lifeline. Scoring a finished game is only tested.
 
 **Retrying**
-- A retry is accepted exactly when the game is over, it had that move, and the slips before that move hadn't lost it. A refused one changes nothing.
+- A retry is accepted exactly when the game is over, it had that move, and the slips before that move hadn't lost it. A refused one changes nothing, and its reason is true: a move that it names as having lost the game did so, and is the last that can be retried.
 - A retry goes on from exactly the position before that move, cloud and all. It keeps the earlier moves, the park, your side, the level, par and sunset, and its lifelines are refilled.
 - Starting, playing or leaving a retry never changes the score. The other ways to start a game give an ordinary one, from move 1.
 

@@ -669,7 +669,7 @@ test "a retry needs the number of a move, and the first win stands" with scenari
   })
 }
 
-test "a retry from after the slip that lost is refused, since it couldn't be won" with scenarios {
+test "a retry from after the slip that lost is refused, and names that slip" with scenarios {
   set_time_limit(120s)
   (arguments, moves, slip) = each(
     ("--level hard", "e w e e e n s e w e w n w", 2),
@@ -681,7 +681,7 @@ test "a retry from after the slip that lost is refused, since it couldn't be won
     stages: List<Text> = [moves, "retry {slip + 1}", "retry 13", "look", "retry {slip}"]
     printed = printed_by("--park 6 {arguments}", stages)
     expect printed[2]
-      == "Move {slip} lost the game, so you can't win from a later move. Try retry {slip}.\n"
+      == "Move {slip} lost the game, so you can't retry a later move. Try retry {slip}.\n"
     expect printed[3] == printed[2] and printed[4] == last_scene(printed[1])
     expect printed[5].starts_with(retry_notice) and printed[5].contains("Move {slip},")
   })

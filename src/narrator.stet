@@ -92,7 +92,7 @@ pub fn retry_refusal(reason: RetryRefusal) -> Text {
     :not_over => "There's no retry until the game is over."
     :no_such_move(last) => "Type retry and the number of a move, from 1 to {last}."
     :already_lost(slip) =>
-      "Move {slip} lost the game, so you can't win from a later move. Try retry {slip}."
+      "Move {slip} lost the game, so you can't retry a later move. Try retry {slip}."
   }
 }
 

@@ -31,7 +31,7 @@ pub fn Game.check_retry(self, wanted: Int?) -> Int {
   number = wanted else fail RetryRefusal.no_such_move(@moves_made())
   if number < 1 or number > @moves_made() { fail RetryRefusal.no_such_move(@moves_made()) }
 
-  // Every game with a sunset has to be one that the player can win, and a retry is a new game.
+  // Every game with a sunset has to be winnable without a lifeline, and a retry is a new game.
   if @losing_move() is some(slip) and number > slip { fail RetryRefusal.already_lost(slip) }
   number
 }
