@@ -711,3 +711,21 @@ test "a refused retry doesn't say that a game can't be won, when undos could win
     expect printed[3].lines().map(line => line.first_bytes(7)) == ["Move 2:", "Move 4:", "Move 7:"]
   })
 }
+
+const readme: [u8] = embed "../README.md"
+
+test "doubling back onto a friend is a hug, as help and the README warn" with scenarios {
+  with_game(() => {
+    printed = printed_by("--park 41 --level medium", ["n e", "w", "help"])
+    expect last_scene(printed[1]).count(":") == 1  // Only the legend has one.
+    expect printed[2].contains("(@)") and printed[2].contains("You lose.")
+    for explanation in [printed[3], readme.utf8_lossy().replace("`", "")] {
+      expect explanation.contains("shelters him only if no friend is on that square")
+      expect explanation.contains("Stepping onto a friend is a hug, even under the cloud")
+      expect explanation.contains(
+        "A friend can stand where the cloud goes next, and then hides the :"
+      )
+      expect not explanation.contains("can't reach him")
+    }
+  })
+}
