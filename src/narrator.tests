@@ -1,6 +1,6 @@
 import random
 import ./graph
-import ./helpers { wandering_move }
+import ./helpers { park_of, wandering_move }
 import ./park { Direction }
 import ./puzzle { Puzzle }
 import ./rules { Side }
@@ -40,4 +40,23 @@ test "a hint's words and its letters both name the best move" {
   }
 
   expect advised == Set.of(graph.moves_of(side))
+}
+
+test "help explains every mark that the legend doesn't" {
+  lane = park_of(["...."])
+  var marks = Set<Text>()
+  for position in graph.all_positions(lane) {
+    row = picture.draw(lane, position).lines()[1]
+
+    // Abe stands for both friends.
+    for column in 0..4 {
+      marks.add(row[3 * column + 1..3 * column + 4].trim().replace("B", "A"))
+    }
+  }
+
+  for mark in marks {
+    if mark is not "S" | "A" | "(~)" | ":" | "." { expect help.contains(" {mark}") }
+  }
+
+  expect marks.size == 9
 }

@@ -173,3 +173,24 @@ pub proof fn every_turn_is_fair(park: Park, from: Position, to: Position) {
   claim to.bea == from.bea or to.bea != to.cloud
   claim if from.turn == :friends and from.sulker == from.cloud { not to.is_hug() }
 }
+
+// What help says of doubling back. It takes him under the cloud, and the friends can't hug him on
+// their next turn. But if one of them is already on that square, the step itself is a hug.
+pub proof fn doubling_back_shelters_unless_a_friend_is_there(
+  park: Park,
+  from: Position,
+  to: Position,
+) {
+  require from.fits(park), from.turn == :sulker, leads_to(park, from, to)
+  require to.sulker == from.footprint
+
+  claim to.sulker == to.cloud
+  claim to.is_hug() == (from.abe == from.footprint or from.bea == from.footprint)
+  claim every answered: Position {
+    if leads_to(park, to, answered) { not answered.is_hug() }
+  } by {
+    every_turn_is_fair(park, to, answered)
+  }
+
+  every_turn_is_fair(park, from, to)
+}
