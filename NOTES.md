@@ -22,7 +22,7 @@ None.
 - A park is 7 by 5 with seven trees. Its number is from 0 to 2^64 - 1, and `next` goes from the last to 0. A random one is below 10,000.
 - Both sides get the same starting squares. The player always goes first, so their pars can differ.
 - Every count is in the player's own moves.
-- The cloud may drift over a friend, who may stay or leave. That's no shelter for the sulker: stepping onto a friend is a hug, even under the cloud.
+- The cloud may drift over a friend, who may stay or leave.
 - The friends can't share a square.
 - The computer always makes the same move in the same position.
 - Only sunset saves the sulker: in every park, the friends can force a hug from anywhere.

@@ -22,8 +22,9 @@ Move 1, par 14. Which way? (n, e, s, w)
 
 ## How to play
 - You go first. On his turn the sulker has to take one step. On theirs, one friend steps or both wait.
-- If he doubles back, he's under his cloud, `(S)`, and they can't reach him. But they can close his ways out, and he still has to step.
-- It's a hug, `@`, when he and a friend share a square.
+- A friend can stand where the cloud goes next, and then hides the `:`.
+- If he doubles back, he's under his cloud, `(S)`. That shelters him only if no friend is on that square. Even then they can close his ways out, and he still has to step.
+- It's a hug, `@`, when he and a friend share a square. Stepping onto a friend is a hug, even under the cloud, `(@)`.
 - Par is how many moves the chase lasts if nobody slips. After each move you see how many are left, and what a slip cost you.
 - A sulk or a hug is perfect if it had no slip, hint or undo, and wasn't a retry.
 
@@ -70,6 +71,7 @@ These rules are proved for every park and every way of playing. Reading your com
 **Moving**
 - The cloud is exactly where the sulker stood two moves earlier. At first it follows two steps that he took before the game began.
 - A friend never walks under the cloud or onto the other friend. Nobody ends up in a tree, and a turn is at most one step.
+- Doubling back takes the sulker under his cloud. It's a hug if a friend is on that square, and otherwise the friends can't hug him on their next turn.
 - Until the game is over, every move that the rules allow is accepted, and moves the right person the right way. A forbidden move changes nothing.
 - An undo takes back exactly one move, with the computer's reply. Neither a move nor an undo changes the park, your side or par.
 

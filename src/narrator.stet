@@ -11,9 +11,12 @@ pub const help = """
     On his turn he has to take one step. On theirs, one steps or both wait.
     His cloud is always where he stood two moves earlier.
     The friends won't walk under it, though it may drift over them: (A).
-    If he doubles back, he's under it and they can't reach him: (S).
-    But then they can close his ways out, and he still has to step.
+    A friend can stand where the cloud goes next, and then hides the : mark.
+    If he doubles back, he's under the cloud: (S).
+    That shelters him only if no friend is on that square.
+    Even then they can close his ways out, and he still has to step.
     It's a hug when he and a friend share a square: @.
+    Stepping onto a friend is a hug, even under the cloud: (@).
     Par is how many moves the chase lasts if nobody slips.
     A game is perfect if it had no slip, hint or undo, and wasn't a retry.
 

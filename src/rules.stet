@@ -168,7 +168,7 @@ pub proof fn every_turn_is_fair(park: Park, from: Position, to: Position) {
       and to.cloud == from.cloud
   }
 
-  // A friend never walks under the cloud, so they can't reach him while he's under it.
+  // A friend never walks under the cloud, so the friends' own turn never ends in a hug there.
   claim to.abe == from.abe or to.abe != to.cloud
   claim to.bea == from.bea or to.bea != to.cloud
   claim if from.turn == :friends and from.sulker == from.cloud { not to.is_hug() }
