@@ -1,10 +1,12 @@
 #!/usr/bin/env python3
-"""Plays random games against the sunset, and checks every answer against a plain model of the rules.
+"""Plays random games at every level, and checks every answer against a plain model of the rules.
 
 The model gets the pictures, counts, hints and replies from a practice game that's played alongside,
 so this also checks that those are the same at every level.
 """
 import collections
+import copy
+import math
 import os
 import random
 import re
@@ -13,8 +15,9 @@ import subprocess
 
 signal.alarm(120)  # An answer that never arrives would otherwise hang this script.
 
-SPARE_MOVES = {"easy": 4, "medium": 2, "hard": 0}
-LIFELINES = {"easy": 5, "medium": 2, "hard": 0}
+SCORED_LEVELS = ["easy", "medium", "hard"]
+SPARE_MOVES = {"practice": math.inf, "easy": 4, "medium": 2, "hard": 0}
+LIFELINES = {"practice": math.inf, "easy": 5, "medium": 2, "hard": 0}
 WAYS = ["north", "east", "south", "west"]
 MOVES = {
     "sulker": {way[0]: way for way in WAYS},
@@ -55,16 +58,21 @@ class Game:
         self.spare, self.lifelines = SPARE_MOVES[level], LIFELINES[level]
         par = int(re.search(r"par (\d+)", ask(practice, "look"))[1])
         self.sunset = par - 1 - self.spare if side == "sulker" else par + self.spare
+        if level == "practice":
+            self.sunset = math.inf
         self.moves = []  # Each is what was played, its cost and the hint.
         self.has_hint = False
-        self.result = None
+        self.was_helped = False
+        self.result = None  # Once the game is over, it's "win", "lose" or, in practice, "hug".
         self.is_retry = False
+        self.origin = None  # The finished game that a retry came from.
 
     def best_move(self):
         return re.search(r"\((.+)\)", ask(practice, "hint"))[1]
 
-    def was_helped(self):
-        return self.lifelines < LIFELINES[self.level]
+    def spend_lifeline(self):
+        self.lifelines -= 1
+        self.was_helped = True
 
     def check_move(self, line, answer):
         hint, expected = self.best_move(), ask(practice, line)
@@ -75,7 +83,9 @@ class Game:
         cost = re.search(r"That cost you (\d+)", expected)
         self.moves.append((line, int(cost[1]) if cost else 0, hint))
         self.has_hint = False
-        if "HUG!" in expected or len(self.moves) == self.sunset:
+        if "HUG!" in expected and self.level == "practice":
+            self.result = "hug"
+        elif "HUG!" in expected or len(self.moves) == self.sunset:
             winner = "friends" if "HUG!" in expected else "sulker"
             self.result = "win" if winner == self.side else "lose"
             assert (self.result == "win") == (sum(cost for _, cost, _ in self.moves) <= self.spare)
@@ -84,13 +94,13 @@ class Game:
         self.check_scene(answer)
 
     def check_hint(self, answer):
-        if not self.has_hint:
+        if not self.has_hint and not self.result:
             if self.lifelines == 0:
                 assert answer == NONE_LEFT
                 return
-            self.lifelines -= 1
+            self.spend_lifeline()
             self.has_hint = True
-        assert answer == f"{ask(practice, 'hint')}{self.allowance()}\n"
+        assert answer == ask(practice, "hint") + self.allowance()
 
     def check_undo(self, answer):
         if not self.moves:
@@ -100,13 +110,15 @@ class Game:
         else:
             ask(practice, "undo")
             self.moves.pop()
-            self.lifelines -= 1
-            self.has_hint = False
+            self.spend_lifeline()
+            self.has_hint, self.result = False, None
             self.check_scene(answer)
 
     def allowance(self):
+        if self.level == "practice":
+            return ""
         daylight = counted(self.sunset - len(self.moves), "move")
-        return f"{daylight} until sunset, and {counted(self.lifelines, 'lifeline')} left."
+        return f"{daylight} until sunset, and {counted(self.lifelines, 'lifeline')} left.\n"
 
     def check_scene(self, answer):
         picture, _, expected = ask(practice, "look").rpartition("-+\n")
@@ -114,16 +126,18 @@ class Game:
         assert above.endswith(picture)
         if self.result:
             assert caption.startswith("HUG!" if "HUG!" in expected else "SUNSET!")
-            assert f"\nYou {self.result}" in caption
+            assert re.findall(r"^You (win|lose)", caption, re.M) == ([] if self.result == "hug" else [self.result])
             has_slipped = any(cost for _, cost, _ in self.moves)
-            assert ("perfect" in caption) == (not has_slipped and not self.was_helped() and not self.is_retry)
+            assert ("perfect" in caption) == (not has_slipped and not self.was_helped and not self.is_retry)
             return
         count, question = expected.splitlines()
         if len(self.moves) + int(re.search(r"\d+", count)[0]) > self.sunset:
             count = f"{'You' if self.side == 'sulker' else 'The sulker'} can last until sunset."
-        assert caption.splitlines() == [count, self.allowance(), question]
+        assert caption == f"{count}\n{self.allowance()}{question}\n"
 
     def review(self):
+        if self.is_retry and not self.result:
+            return ["In the game that you're retrying:", *self.origin.review()]
         if not self.result:
             return ["There's no review until the game is over."]
         lines, total, names, needs_mark = [], 0, MOVES[self.side], self.result == "lose"
@@ -138,27 +152,31 @@ class Game:
         return lines or ["There are no slips to review."]
 
     def check_retry(self, word, answer):
-        if not self.result:
+        if not self.result and not self.is_retry:
             assert answer == "There's no retry until the game is over.\n"
             return
-        if not word.isdigit() or not 1 <= int(word) <= len(self.moves):
-            assert answer == f"Type retry and the number of a move, from 1 to {len(self.moves)}.\n"
+        finished = copy.copy(self) if self.result else self.origin
+        if not word.isdigit() or not 1 <= int(word) <= len(finished.moves):
+            assert answer == f"Type retry and the number of a move, from 1 to {len(finished.moves)}.\n", answer
             return
         total = 0
-        for slip, (_, cost, _) in enumerate(self.moves[: int(word) - 1], 1):
+        for slip, (_, cost, _) in enumerate(finished.moves[: int(word) - 1], 1):
             total += cost
             if total > self.spare:
-                assert answer == f"Move {slip} lost the game, so you can't retry a later move. Try retry {slip}.\n"
+                assert answer == f"Move {slip} lost the game, so you can't retry a later move. Try retry {slip}.\n", answer
                 return
-        del self.moves[int(word) - 1 :]
+        assert answer.startswith("This is a retry, and it isn't scored.\n\n+-"), answer
+        retries.add((self.side, self.level, self.is_retry, bool(self.result)))
+        self.origin, self.moves = finished, finished.moves[: int(word) - 1]
         for line in ["again"] + [played for played, _, _ in self.moves]:
             ask(practice, line)
-        self.lifelines, self.has_hint, self.result, self.is_retry = LIFELINES[self.level], False, None, True
-        assert answer.startswith("This is a retry, and it isn't scored.\n\n+-")
+        self.lifelines, self.has_hint, self.was_helped = LIFELINES[self.level], False, False
+        self.result, self.is_retry = None, True
         self.check_scene(answer)
 
     def check_new_game(self, line, answer):
-        is_loss = not self.result and not self.is_retry and bool(self.moves or self.was_helped())
+        is_scored = self.level in SCORED_LEVELS and not self.is_retry
+        is_loss = is_scored and not self.result and bool(self.moves or self.was_helped)
         assert (f"counts as a loss at {self.level}." in answer) == is_loss
         score[self.level, "lose"] += is_loss
         ask(practice, "again" if line.startswith("level") else line)
@@ -171,7 +189,8 @@ class Game:
 
 def random_line(game):
     if rng.random() < (0.3 if game.result else 0.02):
-        return f"retry {rng.choice(['', 'x', *range(len(game.moves) + 2)])}"
+        longest = max(len(game.moves), len(game.origin.moves) if game.origin else 0)
+        return f"retry {rng.choice(['', 'x', *range(longest + 2)])}"
     if rng.random() < (0.3 if game.result else 0.02):
         if rng.random() < 0.02:  # Making a park is slow.
             return rng.choice(["next", "park 18"])
@@ -181,10 +200,10 @@ def random_line(game):
     return game.best_move() if rng.random() < 0.85 else rng.choice(list(MOVES[game.side]))
 
 
-rng, score, endings = random.Random(0), collections.Counter(), set()
+rng, score, endings, retries = random.Random(0), collections.Counter(), set(), set()
 with start() as practice, start("--level", "easy") as program:
     game = Game("sulker", "easy")
-    for _ in range(25_000):
+    for _ in range(35_000):
         line = random_line(game)
         answer = ask(program, line)
         if line.startswith(("again", "swap", "next", "park", "level")):
@@ -196,10 +215,10 @@ with start() as practice, start("--level", "easy") as program:
         elif line == "review":
             assert answer.splitlines() == game.review(), answer
         elif line == "score":
-            for printed, level in zip(answer.splitlines(), LIFELINES, strict=True):
+            for printed, level in zip(answer.splitlines(), SCORED_LEVELS, strict=True):
                 wins, losses = score[level, "win"], score[level, "lose"]
                 assert printed == f"At {level}: {counted(wins, 'win')} and {counted(losses, 'loss', 'losses')}."
-        elif game.result:
+        elif game.result in ["win", "lose"]:
             assert answer == FINAL, answer
         elif line == "hint":
             game.check_hint(answer)
@@ -209,3 +228,4 @@ with start() as practice, start("--level", "easy") as program:
             game.check_move(line, answer)
 
 assert len(endings) == 24, "each side should have won and lost at each level, with and without a retry"
+assert len(retries) == 24, "each side should have retried at each level: after a game, and during and after a retry"
