@@ -51,11 +51,11 @@ fn converse(take game: Game) fails io.Error {
       :move(move) => play(edit game, move)
       :hint => hint(edit game)
       :undo => undo(edit game)
-      :again => begin(edit game, edit score, none, game.side, game.level)
-      :swap => begin(edit game, edit score, none, game.side.other(), game.level)
+      :again => begin(edit game, edit score, game.puzzle, game.side, game.level)
+      :swap => begin(edit game, edit score, game.puzzle, game.side.other(), game.level)
       :next => begin(edit game, edit score, game.puzzle.next(), game.side, game.level)
       :park(seed) => begin(edit game, edit score, Puzzle(seed), game.side, game.level)
-      :level(level) => begin(edit game, edit score, none, game.side, level)
+      :level(level) => begin(edit game, edit score, game.puzzle, game.side, level)
       :list_levels => narrator.levels()
       :review => narrator.review(game)
       :retry(number) => retry(edit game, edit score, number)
@@ -69,11 +69,10 @@ fn converse(take game: Game) fails io.Error {
   }
 }
 
-// With no puzzle, it stays in the same park. Passing the game's own would copy the whole solution.
 fn begin(
   edit game: Game,
   edit score: Score,
-  take puzzle: Puzzle?,
+  take puzzle: Puzzle,
   side: Side,
   level: Level,
 ) -> Text {
@@ -92,11 +91,7 @@ fn begin(
 
   notice: Text = if is_loss_to_leave(game) { "{narrator.forfeit(game.level)}\n" } else { "" }
   score.leave(game)
-  match take puzzle {
-    some(other) => game = Game(other, side, level)
-    none => game = Game(game.puzzle, side, level)
-  }
-
+  game = Game(puzzle, side, level)
   notice + narrator.opening(game)
 }
 

@@ -13,7 +13,7 @@ const min_chase_turns = 20
 
 pub type Puzzle {
   pub readonly seed: u64,
-  pub readonly solution: Solution,
+  pub readonly solution: Frozen<Solution>,  // It's large, so the games in a park share it.
   pub readonly start: Position,
 }
   claim @start.fits(@solution.park) and not @start.is_hug()
@@ -63,7 +63,7 @@ pub fn Puzzle.new(seed: u64) -> Puzzle {
     start = hardest_start(solution) else continue
     if chase_turns(solution, start) < min_chase_turns { continue }
     proof solver.more_time_never_hurts(solution.park, 18, chase_turns(solution, start) - 1)
-    return Puzzle { seed, solution, start }
+    return Puzzle { seed, solution: Frozen.of(solution), start }
   }
 }
 
