@@ -15,8 +15,9 @@ None.
 9. The computer never promises a hug that sunset could prevent, and no move is played after sunset.
 10. I never get more lifelines in a game than its level gives.
 11. A retried game goes on from exactly the position that I had before that move, cloud and all.
-12. Retrying never changes my score.
+12. Retrying never changes my score, however I move between retries.
 13. No shortening of a direction's name takes back a move or spends a lifeline.
+14. While a retry is unfinished, I can still review and retry the game that it came from, exactly as when that game ended.
 
 ## Other rules that a player would notice
 - A park is 7 by 5 with seven trees. Its number is from 0 to 2^64 - 1, and `next` goes from the last to 0. A random one is below 10,000.
@@ -31,8 +32,9 @@ None.
 - A slip is a move that costs at least one move, and not just any that differs from the hint.
 - A practice game is never lost, so its review marks no slip.
 - `level` with no name, or with more than one, lists the levels as an unknown one does.
-- `retry` takes one number, in digits alone. Before the game is over, that's the reason given for refusing it, whatever follows the word.
-- A retried game stays a retry even at move 1, whether by `retry 1` or by undos. Only the moves that stand in it can be retried, and not those of the game that it came from.
+- `retry` takes one number, in digits alone. In an ordinary game that isn't over, that's the reason given for refusing it, whatever follows the word.
+- A retried game stays a retry even at move 1, whether by `retry 1` or by undos.
+- A retry remembers only the game that it came from, and not the one before that. A retry that's started during an unfinished one comes from the same finished game.
 - Case and extra spaces don't matter in a command. An empty line is `look`, and `h`, `q` and `?` are `hint`, `quit` and `help`. `u`, `d`, `l` and `r` aren't commands.
 - `again`, `swap`, `next`, `park`, `level` and `retry` start a new game, even in the same park or at the same level, and `undo` can't bring the old one back. `next` and `park` keep your side.
 - The program goes on after a game ends, until `quit` or the end of the input. It then exits with 0. A bad option exits with 2, unreadable input with 1, lost output with 101, and a closed pipe with 141.

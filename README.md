@@ -37,7 +37,7 @@ Move 1, par 14. Which way? (n, e, s, w)
 | `again`, `swap` | start this park over, on the same side or the other |
 | `next`, `park 7` | go to the next park, or to any other |
 | `level hard` | start this park over, on the same side, at that level |
-| `review` | list your slips, once the game is over |
+| `review` | list your slips in a finished game |
 | `retry 9` | play a finished game again from just before its move 9 |
 | `score` | see this run's wins and losses at each level |
 | `look`, `help`, `quit` | see the park, read the rules, or go home |
@@ -61,8 +61,10 @@ The default level, `practice`, has no sunset, winner or score, and its hints and
 Once a game is over, at any level, `retry N` starts a new game just before its move N, in the same park, on the same side and at the same level. N is a move's number, as the prompt and `review` give it.
 
 - The moves before N stand, and `review` and `undo` treat them like any others. Par and sunset are where they were, and the lifelines are refilled.
-- A retry is won or lost as usual, and can itself be retried. It's never perfect, and never counts in the score, even if you leave it halfway. The first game's result stands. `again`, `swap`, `next`, `park` and `level` start an ordinary game from move 1.
-- It's refused before the game is over, and if N is missing or isn't a move of that game. A refusal changes nothing.
+- A retry is won or lost as usual, and can itself be retried. It's never perfect, and never counts in the score, even if you leave it halfway. The first game's result stands. `again`, `swap`, `next`, `park` and `level` start an ordinary game from move 1, and forget the finished one.
+- Until a retry is over, `retry N` and `review` speak of the game that it came from, whatever you've played or undone since. So a mistyped N loses nothing: just type the right one. `review` then begins with "In the game that you're retrying:", and is free.
+- Once a retry is over, both speak of the retry itself, and the next retry comes from it. If you undo its ending in practice, it's unfinished again.
+- Both are refused in an ordinary game that isn't over. A retry is also refused if N is missing or isn't a move of the finished game. A refusal changes nothing.
 - Every game with a sunset can be won without a lifeline. So if you lost, you can retry the slip that `review` marks, or any earlier move, but a later one is refused. `review` still lists the later slips.
 
 ## What's proved
@@ -107,7 +109,7 @@ The game never crashes, whatever you type, unless it runs out of memory or can't
 ## What's only tested
 - Reading what you type, handing each command to the right rule, and the exit codes. That includes which park, side and level a new game gets, unless it's a retry.
 - Drawing the park, and the words and numbers that are printed. Games are checked move by move until every hint and every reply has come up.
-- That a finished game is scored as a win or a loss at its own level, and that parks, hints and replies are the same at every level. test/levels.py checks these, and what's printed at each level, against a plain model over 25,000 random commands.
+- That a finished game is scored as a win or a loss at its own level, and that parks, hints and replies are the same at every level. test/levels.py checks these, and what's printed at each level, against a plain model over 35,000 random commands.
 - That the search for a good park ends, and that a park's number always gives the same park. test/parks.py checks 32 numbers. slow/all_parks.sh checks all those below 10,000, and has to be run by hand after a change to how parks or starts are chosen. A search takes about a quarter of a second on average.
 
 The solver's counts are also compared with a separate, plain version of the game.

@@ -23,6 +23,21 @@ data Options {
 
 Options is cli.Cli { side as "--side", park as "--park N", level as "--level" }
 
+// What's remembered from one line to the next.
+type Session {
+  game: Game,
+  origin: Game? = none,  // The game that a retry came from. It stays, in case the ending is undone.
+  score: Score,
+}
+  // Every retry has a finished game behind it, and an ordinary game has none.
+  claim (@origin is not none) == @game.is_retry
+  claim if @origin is some(finished) { finished.is_over() }
+
+// Returns the game that `review` and `retry` speak of.
+fn Session.subject(self) -> read Game {
+  if @origin is some(finished) and not @game.is_over() { finished } else { @game }
+}
+
 fn main() -> u8 {
   options = cli.read<Options>("cloud") catch e { return cli.report(e) }
   seed = options.park else random_park_number()
@@ -40,27 +55,28 @@ fn random_park_number() -> u64 {
 // Answers each line, until the player quits or the input ends. A refusal must never end it.
 fn converse(take game: Game) fails io.Error {
   Console.print(narrator.opening(game))
-  var input = io.stdin(), score = Score()
+  var input = io.stdin(), session = Session { game, score: Score() }
   while input.read_line() is some(line) {
     wanted = command.parse(line.utf8_lossy()) else {
       Console.print(narrator.not_understood)
       continue
     }
 
+    (side, level) = (session.game.side, session.game.level)
     answer: Text = match wanted {
-      :move(move) => play(edit game, move)
-      :hint => hint(edit game)
-      :undo => undo(edit game)
-      :again => begin(edit game, edit score, game.puzzle, game.side, game.level)
-      :swap => begin(edit game, edit score, game.puzzle, game.side.other(), game.level)
-      :next => begin(edit game, edit score, game.puzzle.next(), game.side, game.level)
-      :park(seed) => begin(edit game, edit score, Puzzle(seed), game.side, game.level)
-      :level(level) => begin(edit game, edit score, game.puzzle, game.side, level)
+      :move(move) => play(edit session.game, move)
+      :hint => hint(edit session.game)
+      :undo => undo(edit session.game)
+      :again => session.begin(session.game.puzzle, side, level)
+      :swap => session.begin(session.game.puzzle, side.other(), level)
+      :next => session.begin(session.game.puzzle.next(), side, level)
+      :park(seed) => session.begin(Puzzle(seed), side, level)
+      :level(chosen) => session.begin(session.game.puzzle, side, chosen)
       :list_levels => narrator.levels()
-      :review => narrator.review(game)
-      :retry(number) => retry(edit game, edit score, number)
-      :score => narrator.scoreboard(score, game)
-      :look => narrator.scene(game)
+      :review => session.review()
+      :retry(number) => session.retry(number)
+      :score => narrator.scoreboard(session.score, session.game)
+      :look => narrator.scene(session.game)
       :help => narrator.help
       :quit => return
     }
@@ -69,50 +85,57 @@ fn converse(take game: Game) fails io.Error {
   }
 }
 
-fn begin(
-  edit game: Game,
-  edit score: Score,
-  take puzzle: Puzzle,
-  side: Side,
-  level: Level,
-) -> Text {
+fn Session.begin(edit self, take puzzle: Puzzle, side: Side, level: Level) -> Text {
   // A new game leaves the score as it was, apart from one loss if the old game was under way.
-  spec was_under_way = (old game).level != :practice
-    and not (old game).is_retry
-    and not (old game).is_over()
-    and ((old game).moves_made() > 0 or (old game).lifelines != (old game).level.lifelines)
+  spec left = old @game
+  spec was_under_way = left.level != :practice
+    and not left.is_retry
+    and not left.is_over()
+    and (left.moves_made() > 0 or left.lifelines != left.level.lifelines)
   claim every at: Level {
-    score.count(game, at, :win) == (old score).count(old game, at, :win)
-      and score.count(game, at, :loss) - (old score).count(old game, at, :loss)
-        == if was_under_way and at == (old game).level { 1 } else { 0 }
+    @score.count(@game, at, :win) == (old @score).count(left, at, :win)
+      and @score.count(@game, at, :loss) - (old @score).count(left, at, :loss)
+        == if was_under_way and at == left.level { 1 } else { 0 }
   }
 
-  claim not game.is_retry and game.moves_made() == 0
+  claim not @game.is_retry and @game.moves_made() == 0
 
-  notice: Text = if is_loss_to_leave(game) { "{narrator.forfeit(game.level)}\n" } else { "" }
-  score.leave(game)
-  game = Game(puzzle, side, level)
-  notice + narrator.opening(game)
+  notice: Text = if is_loss_to_leave(@game) { "{narrator.forfeit(@game.level)}\n" } else { "" }
+  @score.leave(@game)
+  @game = Game(puzzle, side, level)
+  @origin = none
+  notice + narrator.opening(@game)
 }
 
-fn retry(edit game: Game, edit score: Score, wanted: Int?) -> Text {
+fn Session.review(self) -> Text {
+  review = narrator.review(@subject())
+  if @game.is_retry and not @game.is_over() {
+    "{narrator.origin_heading}\n{review}"
+  } else {
+    review
+  }
+}
+
+fn Session.retry(edit self, wanted: Int?) -> Text {
   // Retrying never changes the score, and a refused retry changes nothing at all.
   claim every at: Level {
     every finish: Finish {
-      score.count(game, at, finish) == (old score).count(old game, at, finish)
+      @score.count(@game, at, finish) == (old @score).count(old @game, at, finish)
     }
   }
 
-  claim if wanted is some(number) and may_retry(old game, number) {
-    game.is_retry and game.moves_made() == number - 1
+  claim if wanted is some(number) and may_retry((old self).subject(), number) {
+    @game.is_retry and @game.moves_made() == number - 1
   } else {
-    identical(game, old game) and identical(score, old score)
+    identical(self, old self)
   }
 
-  number = game.check_retry(wanted) catch reason { return narrator.retry_refusal(reason) }
-  score.leave(game)
-  game = Game.retry_of(game, number)
-  narrator.retry_opening(game)
+  number = @subject().check_retry(wanted) catch reason { return narrator.retry_refusal(reason) }
+  retried = Game.retry_of(@subject(), number)
+  left = replace(edit @game, retried)
+  @score.leave(left)
+  if left.is_over() { @origin = left }
+  narrator.retry_opening(@game)
 }
 
 fn play(edit game: Game, move: Move) -> Text {

@@ -36,6 +36,9 @@ pub const help = """
     The earlier moves stand, sunset stays put, and your lifelines are refilled.
     If you lost, you can retry the slip that lost the game, but no later move.
     A retry never counts in the score, even if you leave it halfway.
+    Until a retry is over, review and retry speak of the game that it came from.
+    Once it's over, they speak of the retry itself.
+    again, swap, next, park and level forget the finished game.
 
   n, e, s, w    step as the sulker (or north, up and so on)
   a n, b w      step as Abe or Bea (or just an, bw)
@@ -45,7 +48,7 @@ pub const help = """
   again, swap   start this park over, on the same side or the other
   next, park 7  go to the next park, or to any other
   level easy    start over at a level: practice, easy, medium or hard
-  review        list your slips, once the game is over
+  review        list your slips in a finished game
   retry 9       play a finished game again from its move 9, unscored
   score         show this run's wins and losses
   look          show the park again
@@ -53,6 +56,7 @@ pub const help = """
   """
 
 pub const not_understood = "I didn't follow that. Type help for the commands."
+pub const origin_heading = "In the game that you're retrying:"
 pub const nothing_to_undo = "There's no move to take back."
 
 pub table refusal(reason: Refusal) -> Str {

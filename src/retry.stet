@@ -55,36 +55,40 @@ fn Game.losing_move(self) -> Int? {
 }
 
 // Starts a new game just before the move with that number.
-pub fn Game.retry_of(take finished: Game, number: Int) -> Game {
+pub fn Game.retry_of(finished: Game, number: Int) -> Game {
   proved require may_retry(finished, number)
 
   // The earlier moves stand, and play goes on from the very position that the move was made in.
-  spec first = old finished
-  claim result.history.is_prefix_of(first.history) and result.moves_made() == number - 1
-  claim result.position() == first.history[2 * number - 2] and result.position().turn == first.side
+  claim result.history.is_prefix_of(finished.history) and result.moves_made() == number - 1
+  claim result.position() == finished.history[2 * number - 2]
+    and result.position().turn == finished.side
   claim result.is_retry and not result.is_over()
 
-  claim identical(result.puzzle, first.puzzle)
-    and result.side == first.side
-    and result.level == first.level
-  claim result.par() == first.par() and result.sunset() == first.sunset()
-  claim if first.level != :practice {
-    result.lifelines is some(left) and left == lifelines_at(first.level)
+  claim identical(result.puzzle, finished.puzzle)
+    and result.side == finished.side
+    and result.level == finished.level
+  claim result.par() == finished.par() and result.sunset() == finished.sunset()
+  claim if finished.level != :practice {
+    result.lifelines is some(left) and left == lifelines_at(finished.level)
   }
 
   claim not result.was_helped and not result.has_hint
 
-  Game { puzzle, side, level, history, .. } = take finished
-  var earlier = history
-  earlier.truncate(2 * number - 1)
-  Game { puzzle, side, level, history: earlier, lifelines: level.lifelines, is_retry: true }
+  Game {
+    puzzle: finished.puzzle,
+    side: finished.side,
+    level: finished.level,
+    history: copy finished.history[..2 * number - 1],
+    lifelines: finished.level.lifelines,
+    is_retry: true,
+  }
 }
 
 // Every retry with a sunset can be won without a lifeline. This is only here for its claims.
-pub fn retry_can_be_won(take finished: Game, number: Int) -> Bool {
+pub fn retry_can_be_won(finished: Game, number: Int) -> Bool {
   proved require finished.level != :practice
   claim terminates
-  claim if may_retry(old finished, number) { succeeds and result }
+  claim if may_retry(finished, number) { succeeds and result }
 
   _ = finished.check_retry(number)
   proof costs_add_up(finished, number - 1)

@@ -75,7 +75,8 @@ class Game:
         self.was_helped = True
 
     def check_move(self, line, answer):
-        hint, expected = self.best_move(), ask(practice, line)
+        hint = None if self.result else self.best_move()
+        expected = ask(practice, line)
         if not above_caption(expected):
             assert answer == expected
             return

@@ -26,7 +26,8 @@ tail -n 1 out | grep -q '^Move 20001, par 13\.'
 yes "$(printf 'e\nagain\nscore')" | head -n 60000 | timeout 30 "$PROGRAM" --park 6 --level hard > out
 test "$(tail -n 1 out)" = 'At hard: 0 wins and 20,000 losses.'
 
-# A retry doesn't copy it either, or go back over a long game. In practice, no slip rules one out.
+# A retry copies only the earlier moves, and doesn't review a long game. In practice, no slip rules
+# one out.
 {
   yes wait | head -n 50000
   printf '%s\n' ae ae an ae ae bn be be be be be bs bs
