@@ -89,11 +89,13 @@ These rules are proved for every park and every way of playing. Reading your com
 - You can win every game with a sunset, retries included, on either side, without a lifeline. If you play to the end, you win exactly when the slips that you haven't undone cost no more than your spare moves in all.
 - A game starts with its level's lifelines, and none ever comes back. Each undo that takes back a move spends one, and so does each hint that isn't a repeat. With none left they're refused, and change nothing.
 - A game is perfect exactly when it had no slip, hint or undo, and wasn't a retry.
-- There's a review exactly when the game is over. It lists the slips that you haven't undone, in order, each with the move played, its cost and the hint. It marks just the slip that lost the game, if any did.
+- A game has a review exactly when it's over. It lists the slips that you haven't undone, in order, each with the move played, its cost and the hint. It marks just the slip that lost the game, if any did.
 - Starting a new game leaves the score as it was, apart from one loss at the old level if you left a scored game after moving or spending a lifeline. Scoring a finished game is only tested.
 
 **Retrying**
-- A retry is accepted exactly when the game is over, it had that move, and the slips before that move hadn't lost it. A refused one changes nothing, and its reason is true: a move that it names as having lost the game did so, and is the last that can be retried.
+- Every retry keeps a finished game behind it, and an ordinary game keeps none. `retry` speaks of that game while the retry is unfinished, and otherwise of the current one.
+- No `retry`, accepted or refused, changes which game that is, or anything in it. That moves, hints and undos leave the kept game alone, and that `review` picks the same game, are only tested.
+- A retry is accepted exactly when that game is over, it had that move, and the slips before that move hadn't lost it. A refused one changes nothing, and its reason is true: a move that it names as having lost the game did so, and is the last that can be retried.
 - A retry goes on from exactly the position before that move, cloud and all. It keeps the earlier moves, the park, your side, the level, par and sunset, and its lifelines are refilled.
 - Starting, playing or leaving a retry never changes the score. The other ways to start a game give an ordinary one, from move 1.
 
@@ -107,9 +109,9 @@ These rules are proved for every park and every way of playing. Reading your com
 The game never crashes, whatever you type, unless it runs out of memory or can't print.
 
 ## What's only tested
-- Reading what you type, handing each command to the right rule, and the exit codes. That includes which park, side and level a new game gets, unless it's a retry.
+- Reading what you type, handing each command to the right rule, and the exit codes. That includes which park, side and level a new game gets, unless it's a retry. Every shortening of a direction's name is tried, and is either that step or no command.
 - Drawing the park, and the words and numbers that are printed. Games are checked move by move until every hint and every reply has come up.
-- That a finished game is scored as a win or a loss at its own level, and that parks, hints and replies are the same at every level. test/levels.py checks these, and what's printed at each level, against a plain model over 35,000 random commands.
+- That a finished game is scored as a win or a loss at its own level, and that parks, hints and replies are the same at every level. test/levels.py checks these, and what's printed at each level and between retries, against a plain model over 35,000 random commands.
 - That the search for a good park ends, and that a park's number always gives the same park. test/parks.py checks 32 numbers. slow/all_parks.sh checks all those below 10,000, and has to be run by hand after a change to how parks or starts are chosen. A search takes about a quarter of a second on average.
 
 The solver's counts are also compared with a separate, plain version of the game.

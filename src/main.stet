@@ -35,6 +35,12 @@ type Session {
 
 // Returns the game that `review` and `retry` speak of.
 fn Session.subject(self) -> read Game {
+  claim if @game.is_retry and not @game.is_over() {
+    @origin is some(finished) and identical(result, finished) and result.is_over()
+  } else {
+    identical(result, @game)
+  }
+
   if @origin is some(finished) and not @game.is_over() { finished } else { @game }
 }
 
@@ -42,7 +48,7 @@ fn main() -> u8 {
   options = cli.read<Options>("cloud") catch e { return cli.report(e) }
   seed = options.park else random_park_number()
   first = Game(Puzzle(seed), options.side, options.level)
-  converse(first) catch e { return io.report(1, "cloud: {e}") }
+  converse(Session { game: first, score: Score() }) catch e { return io.report(1, "cloud: {e}") }
   0
 }
 
@@ -53,9 +59,9 @@ fn random_park_number() -> u64 {
 }
 
 // Answers each line, until the player quits or the input ends. A refusal must never end it.
-fn converse(take game: Game) fails io.Error {
-  Console.print(narrator.opening(game))
-  var input = io.stdin(), session = Session { game, score: Score() }
+fn converse(take session: Session) fails io.Error {
+  Console.print(narrator.opening(session.game))
+  var input = io.stdin()
   while input.read_line() is some(line) {
     wanted = command.parse(line.utf8_lossy()) else {
       Console.print(narrator.not_understood)
@@ -125,10 +131,15 @@ fn Session.retry(edit self, wanted: Int?) -> Text {
   }
 
   claim if wanted is some(number) and may_retry((old self).subject(), number) {
-    @game.is_retry and @game.moves_made() == number - 1
+    @game.is_retry
+      and @game.moves_made() == number - 1
+      and identical(@game, Game.retry_of((old self).subject(), number))
   } else {
     identical(self, old self)
   }
+
+  // No number loses the finished game: there's just the same one to review and retry afterward.
+  claim identical(@subject(), (old self).subject())
 
   number = @subject().check_retry(wanted) catch reason { return narrator.retry_refusal(reason) }
   retried = Game.retry_of(@subject(), number)
