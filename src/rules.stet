@@ -188,9 +188,5 @@ pub proof fn doubling_back_shelters_unless_a_friend_is_there(
   claim to.is_hug() == (from.abe == from.footprint or from.bea == from.footprint)
   claim every answered: Position {
     if leads_to(park, to, answered) { not answered.is_hug() }
-  } by {
-    every_turn_is_fair(park, to, answered)
   }
-
-  every_turn_is_fair(park, from, to)
 }
