@@ -94,7 +94,7 @@ These rules are proved for every park and every way of playing. Reading your com
 
 **Retrying**
 - Every retry keeps a finished game behind it, and an ordinary game keeps none. `retry` speaks of that game while the retry is unfinished, and otherwise of the current one.
-- No `retry`, accepted or refused, changes which game that is, or anything in it. That moves, hints and undos leave the kept game alone, and that `review` picks the same game, are only tested.
+- No `retry`, accepted or refused, changes which game the next one speaks of, or anything in that game. That moves, hints and undos leave the kept game alone, and that `review` picks the same game, are only tested.
 - A retry is accepted exactly when that game is over, it had that move, and the slips before that move hadn't lost it. A refused one changes nothing, and its reason is true: a move that it names as having lost the game did so, and is the last that can be retried.
 - A retry goes on from exactly the position before that move, cloud and all. It keeps the earlier moves, the park, your side, the level, par and sunset, and its lifelines are refilled.
 - Starting, playing or leaving a retry never changes the score. The other ways to start a game give an ordinary one, from move 1.

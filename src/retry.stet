@@ -74,6 +74,12 @@ pub fn Game.retry_of(finished: Game, number: Int) -> Game {
 
   claim not result.was_helped and not result.has_hint
 
+  // A move was made from there, so it's no hug. Without this step, the proof takes a long search.
+  proof rules.every_turn_is_fair(
+    finished.park(),
+    finished.history[2 * number - 2],
+    finished.history[2 * number - 1],
+  )
   Game {
     puzzle: finished.puzzle,
     side: finished.side,
