@@ -16,18 +16,22 @@ fn transcript(arguments: Str, lines: [Str]) -> Text {
   run.stdout
 }
 
+// Splits a list such as "e, hint, park 7" at its commas.
+fn commands(list: Str) -> List<Str> { list.split_text(", ").list() }
+
 // Plays the stages in one run, and returns the opening and then what each stage printed. A stage is
-// one command such as "level hard", or any number of one-word commands.
+// one command, or several with commas between them.
 fn printed_by(arguments: Str, stages: [Str]) -> List<Text> {
   var lines = List<Str>()
   for stage in stages {
     lines.push("---")  // The answer to this shows where the stage begins.
-    is_one_command = stage.starts_with("level ") or stage.starts_with("retry ")
-    if is_one_command { lines.push(stage) } else { lines.extend(stage.words().list()) }
+    lines.extend(commands(stage))
   }
 
-  printed = transcript(arguments, lines)
-  printed.split_text("{narrator.not_understood}\n").map(part => "{part}")
+  parts =
+    transcript(arguments, lines).split_text("{narrator.not_understood}\n").map(part => "{part}")
+  expect parts.size == stages.size + 1  // Every command was understood.
+  parts
 }
 
 test "mistyped and forbidden moves cost nothing" with scenarios {
@@ -152,7 +156,7 @@ test "a new game starts just as it would from the command line" with scenarios {
 
 test "play goes on in the new game, and nothing is left of the old one" with scenarios {
   set_time_limit(120s)
-  (side, other_side, moves) = each(("sulker", "friends", "s w"), ("friends", "sulker", "an as"))
+  (side, other_side, moves) = each(("sulker", "friends", "s, w"), ("friends", "sulker", "an, as"))
   (line, number, new_side) = each(
     ("again", 6, side),
     ("swap", 6, other_side),
@@ -162,10 +166,10 @@ test "play goes on in the new game, and nothing is left of the old one" with sce
   )
 
   // The sulker's old game ends in a hug, and the friends' is still going.
-  before = moves.words().list()
+  before = commands(moves)
 
   // In both parks, the sulker may step east, and so may Abe.
-  after = "look undo hint e ae".words().list()
+  after = commands("look, undo, hint, e, ae")
   with_game(() => {
     expect transcript("--park 6 --side {side}", before + [line] + after)
       == transcript("--park 6 --side {side}", before)
@@ -238,7 +242,7 @@ test "friends who slip once finish that many moves over par" with scenarios {
   with_game(() => {
     printed = transcript(
       "--park 6 --side friends",
-      "an as ae ae ae ae ae bn be be an aw aw aw an".words().list(),
+      commands("an, as, ae, ae, ae, ae, ae, bn, be, be, an, aw, aw, aw, an"),
     )
     expect printed.count("That cost you") == 1 and printed.contains("That cost you 2 moves.")
     expect printed.contains("The sulker doubles back north, under his cloud.")
@@ -258,7 +262,7 @@ test "each obstacle is named" with scenarios {
 
 test "a sulker who lasts until par has a perfect sulk" with scenarios {
   with_game(() => {
-    printed = transcript("--park 6", "e e e e s n s n s n w n w s".words().list())
+    printed = transcript("--park 6", commands("e, e, e, e, s, n, s, n, s, n, w, n, w, s"))
     expect printed.contains("Bea skips north.") and not printed.contains("That cost you")
     expect printed.contains("HUG! Bea throws both arms around the sulker.")
     expect printed.contains("That took 14 moves, and par is 14. A perfect sulk!")
@@ -351,9 +355,9 @@ test "what's printed after a move is what happened" {
 
 test "a hint or an undo keeps a game at par from being perfect" with scenarios {
   (before, after) =
-    each(("hint", "look"), ("e undo", "look"), ("s w undo undo", "look"), ("look", "undo s"))
+    each(("hint", "look"), ("e, undo", "look"), ("s, w, undo, undo", "look"), ("look", "undo, s"))
   with_game(() => {
-    printed = printed_by("--park 6", [before, "e e e e s n s n s n w n w s", after])
+    printed = printed_by("--park 6", [before, "e, e, e, e, s, n, s, n, s, n, w, n, w, s", after])
     expect printed[3].contains(
       "That took 14 moves, and par is 14. Well played, with a little help.\n"
     )
@@ -362,7 +366,10 @@ test "a hint or an undo keeps a game at par from being perfect" with scenarios {
 
 test "help that wasn't given, or was given in another game, leaves a game perfect" with scenarios {
   with_game(() => {
-    printed = printed_by("--park 6", ["hint again undo e e e e s n s n s n w n w s", "hint look"])
+    printed = printed_by("--park 6", [
+      "hint, again, undo, e, e, e, e, s, n, s, n, s, n, w, n, w, s",
+      "hint, look",
+    ])
     expect printed[2].contains("A perfect sulk!")
   })
 }
@@ -388,7 +395,10 @@ const none_left = "You have no lifelines left.\n"
 
 test "a sulker who never slips wins at hard" with scenarios {
   with_game(() => {
-    printed = printed_by("--park 6 --level hard", ["hint e e e e s n s n s n w n w", "w undo hint"])
+    printed = printed_by("--park 6 --level hard", [
+      "hint, e, e, e, e, s, n, s, n, s, n, w, n, w",
+      "w, undo, hint",
+    ])
     expect printed[0].contains("The level is hard.")
     expect printed[0].contains("You can last until sunset.\n13 moves until sunset, and 0 lifelines")
     expect printed[1].starts_with("{none_left}Abe bounds east.")
@@ -408,7 +418,7 @@ test "a sulker who never slips wins at hard" with scenarios {
 
 test "a sulker who slips once at hard is hugged on the last move" with scenarios {
   with_game(() => {
-    printed = printed_by("--park 6 --level hard", ["e w", "e e e n s e w e w n w"])
+    printed = printed_by("--park 6 --level hard", ["e, w", "e, e, e, n, s, e, w, e, w, n, w"])
     expect printed[1].contains("\"A hug within 11 moves, we promise!\"\n11 moves until sunset")
     expect printed[2].contains("throws both arms around the sulker.\nThat took 13 moves")
     expect printed[2].contains("You had more sulk left in you.\nYou lose.")
@@ -417,8 +427,11 @@ test "a sulker who slips once at hard is hugged on the last move" with scenarios
 
 test "a sulker at medium survives a small slip, but not a blunder" with scenarios {
   with_game(() => {
-    printed =
-      printed_by("--park 6 --level medium", ["e w e e e n s e w e w", "again e w s", "undo"])
+    printed = printed_by("--park 6 --level medium", [
+      "e, w, e, e, e, n, s, e, w, e, w",
+      "again, e, w, s",
+      "undo",
+    ])
     expect printed[1].contains("SUNSET!") and not printed[..2].join("").contains("promise")
     expect printed[1].contains(
       "11 moves, and par is 14. They gained on you, but not enough.\nYou win!"
@@ -431,11 +444,11 @@ test "a sulker at medium survives a small slip, but not a blunder" with scenario
 test "a slip that the friends can afford at medium loses at hard" with scenarios {
   with_game(() => {
     printed = printed_by("--park 6 --side friends --level medium", [
-      "ae wait",
-      "ae ae ae ae bn be be be ae an aw an bn",
+      "ae, wait",
+      "ae, ae, ae, ae, bn, be, be, be, ae, an, aw, an, bn",
       "level hard",
-      "ae wait",
-      "ae ae ae ae bn be be be ae an aw",
+      "ae, wait",
+      "ae, ae, ae, ae, bn, be, be, be, ae, an, aw",
     ])
     expect printed[1].contains("That cost you 2 moves.")
     expect printed[1].contains("hug him in 13 moves, and no sooner.\n13 moves until sunset")
@@ -448,7 +461,9 @@ test "a slip that the friends can afford at medium loses at hard" with scenarios
 
 test "hints and undos spend lifelines, and a new game refills them" with scenarios {
   with_game(() => {
-    stages = ["undo look", "hint", "hint", "e", "undo", "hint", "again", "hint e hint", "look hint"]
+    stages = [
+      "undo, look", "hint", "hint", "e", "undo", "hint", "again", "hint, e, hint", "look, hint",
+    ]
     printed = printed_by("--park 6 --level medium", stages)
     start = printed[1].trim_prefix("{narrator.nothing_to_undo}\n")
     expect printed[0].ends_with(start) and start.contains("11 moves until sunset, and 2 lifelines")
@@ -465,7 +480,7 @@ test "hints and undos spend lifelines, and a new game refills them" with scenari
 
 test "a repeated hint stays free after a move or an undo that didn't happen" with scenarios {
   with_game(() => {
-    stages = ["hint", "undo w wait hint", "e", "hint", "undo wait hint"]
+    stages = ["hint", "undo, w, wait, hint", "e", "hint", "undo, wait, hint"]
     printed = printed_by("--park 6 --level medium", stages)
     expect printed[2].ends_with(printed[1])
     expect printed[4].starts_with("Hint:")
@@ -485,26 +500,28 @@ fn review_after(arguments: Str, stages: [Str]) -> Text {
 test "a review lists the slips, and marks the one that lost" with scenarios {
   set_time_limit(120s)
   with_game(() => {
-    expect review_after("--level hard", ["hint e e e e s n s n s n w n w w undo"]) == no_slips
-    expect review_after("--level hard", ["e w"]) == "There's no review until the game is over.\n"
-    expect review_after("--level hard", ["e w review e e e n s e w e w n w"])
+    expect review_after("--level hard", ["hint, e, e, e, e, s, n, s, n, s, n, w, n, w, w, undo"])
+      == no_slips
+    expect review_after("--level hard", ["e, w"]) == "There's no review until the game is over.\n"
+    expect review_after("--level hard", ["e, w, review, e, e, e, n, s, e, w, e, w, n, w"])
       == "{west_slip} {mark}\n"
-    expect review_after("--level medium", ["e w e e e n s e w e w"]) == "{west_slip}\n"
-    expect review_after("--level medium", ["e w e e e n s e w e w again e w s undo"]) == """
-      {west_slip}
-      Move 3: south cost you 10 moves. The hint would have been east. {mark}
+    expect review_after("--level medium", ["e, w, e, e, e, n, s, e, w, e, w"]) == "{west_slip}\n"
+    expect review_after("--level medium", ["e, w, e, e, e, n, s, e, w, e, w, again, e, w, s, undo"])
+      == """
+        {west_slip}
+        Move 3: south cost you 10 moves. The hint would have been east. {mark}
 
-      """
+        """
     expect review_after("--side friends", [
       "level hard",
-      "ae wait ae ae ae ae bn be be be ae an aw",
+      "ae, wait, ae, ae, ae, ae, bn, be, be, be, ae, an, aw",
     ]) == "Move 2: wait cost you 2 moves. The hint would have been Abe east. {mark}\n"
   })
 }
 
 test "a review in practice marks nothing, and leaves out undone moves" with scenarios {
   with_game(() => {
-    expect review_after("--level practice", ["e w undo undo s w"])
+    expect review_after("--level practice", ["e, w, undo, undo, s, w"])
       == "Move 2: west cost you 12 moves. The hint would have been east.\n"
   })
 }
@@ -519,7 +536,12 @@ const no_score = """
 
 test "a finished game counts once" with scenarios {
   with_game(() => {
-    stages = ["e w e e e n s e w e w review again e w s undo review", "score", "next", "score"]
+    stages = [
+      "e, w, e, e, e, n, s, e, w, e, w, review, again, e, w, s, undo, review",
+      "score",
+      "next",
+      "score",
+    ]
     printed = printed_by("--park 6 --level medium", stages)
     expect printed[2] == no_score.replace("medium: 0 wins and 0 losses", "medium: 1 win and 1 loss")
     expect printed[4] == printed[2] and not printed.join("").contains(left_unfinished)
@@ -545,13 +567,18 @@ test "leaving a game is a loss at its own level, but only once it has begun" wit
 test "practice has no sunset, lifelines or score" with scenarios {
   var game = Game(Puzzle(6), :friends), hinted = "swap"
   while game.hint() is some(move) {
-    hinted.add(" hint {command.spelling(move).replace(" ", "")}")
+    hinted.add(", hint, {command.spelling(move)}")
     _ = game.play(move)
   }
 
   with_game(() => {
-    printed =
-      printed_by("--park 6", ["e e e e s n s n s n w n w", hinted, "review", "undo", "score"])
+    printed = printed_by("--park 6", [
+      "e, e, e, e, s, n, s, n, s, n, w, n, w",
+      hinted,
+      "review",
+      "undo",
+      "score",
+    ])
     expect printed[0].contains("A hug within 14 moves, we promise!")
     expect printed[1].contains("\"A hug within 1 move, we promise!\"\nMove 14, par 14.")
     expect printed[2].count("Hint:") == 13 and not printed[2].contains("perfect")
@@ -577,7 +604,7 @@ fn score_of(level: Str, tally: Str) -> Text {
 
 test "a retry goes on from before the blunder, and the first loss stands" with scenarios {
   with_game(() => {
-    stages = ["e w", "s", "retry 3", "e e e n s e w e w", "review", "score"]
+    stages = ["e, w", "s", "retry 3", "e, e, e, n, s, e, w, e, w", "review", "score"]
     printed = printed_by("--park 6 --level medium", stages)
     expect printed[2].contains("You lose.")
     expect printed[3] == retry_notice + last_scene(printed[1]) and printed[3].contains("(S)")
@@ -591,11 +618,11 @@ test "a retry goes on from before the blunder, and the first loss stands" with s
 test "a retry is never perfect, but the game after it can be" with scenarios {
   with_game(() => {
     printed = printed_by("--park 6 --level hard", [
-      "e w e e e n s e w e w n w",
+      "e, w, e, e, e, n, s, e, w, e, w, n, w",
       "retry 2",
-      "e e e s n s n s n w n w",
+      "e, e, e, s, n, s, n, s, n, w, n, w",
       "review",
-      "again e e e e s n s n s n w n w",
+      "again, e, e, e, e, s, n, s, n, s, n, w, n, w",
       "score",
     ])
     expect printed[1].contains("You lose.")
@@ -611,7 +638,13 @@ test "a retry is never perfect, but the game after it can be" with scenarios {
 
 test "leaving a retry halfway is no loss" with scenarios {
   with_game(() => {
-    stages = ["ae wait ae ae ae ae bn be be be ae an aw", "retry 2", "ae", "next", "score"]
+    stages = [
+      "ae, wait, ae, ae, ae, ae, bn, be, be, be, ae, an, aw",
+      "retry 2",
+      "ae",
+      "next",
+      "score",
+    ]
     printed = printed_by("--park 6 --side friends --level hard", stages)
     expect printed[1].contains("You lose.")
     expect printed[2].contains("hug him in 12 moves, and no sooner.\n12 moves until sunset")
@@ -622,7 +655,7 @@ test "leaving a retry halfway is no loss" with scenarios {
 
 test "a retry refills the lifelines, and can be undone and retried" with scenarios {
   with_game(() => {
-    stages = ["hint e hint w s", "retry 3", "undo", "w s", "retry 1", "score"]
+    stages = ["hint, e, hint, w, s", "retry 3", "undo", "w, s", "retry 1", "score"]
     printed = printed_by("--park 6 --level medium", stages)
     expect printed[1].contains("0 lifelines left.") and printed[1].contains("You lose.")
     expect printed[2].contains("and 2 lifelines left.\nMove 3,")
@@ -636,7 +669,7 @@ test "a retry refills the lifelines, and can be undone and retried" with scenari
 
 test "a practice game can be retried, but only once it's over" with scenarios {
   with_game(() => {
-    printed = printed_by("--park 6", ["e w", "retry 1", "look", "s", "retry 2"])
+    printed = printed_by("--park 6", ["e, w", "retry 1", "look", "s", "retry 2"])
     expect printed[2] == "There's no retry until the game is over.\n"
     expect printed[3] == last_scene(printed[1]) and printed[3].contains("Move 3,")
     expect printed[4].ends_with("What now? (undo, review, retry, again, swap, next, quit)\n")
@@ -648,7 +681,7 @@ test "a practice game can be retried, but only once it's over" with scenarios {
 test "a retry needs the number of a move, and the first win stands" with scenarios {
   with_game(() => {
     printed = printed_by("--park 6 --level hard", [
-      "e e e e s n s n s n w n w",
+      "e, e, e, e, s, n, s, n, s, n, w, n, w",
       "retry",
       "retry 0",
       "retry 14",
@@ -672,10 +705,10 @@ test "a retry needs the number of a move, and the first win stands" with scenari
 test "a retry from after the slip that lost is refused, and names that slip" with scenarios {
   set_time_limit(120s)
   (arguments, moves, slip) = each(
-    ("--level hard", "e w e e e n s e w e w n w", 2),
-    ("--level hard --side friends", "ae wait ae ae ae ae bn be be be ae an aw", 2),
+    ("--level hard", "e, w, e, e, e, n, s, e, w, e, w, n, w", 2),
+    ("--level hard --side friends", "ae, wait, ae, ae, ae, ae, bn, be, be, be, ae, an, aw", 2),
     // The first wait spends both spare moves, and it's the third that loses.
-    ("--level medium --side friends", "ae wait{" wait".repeat(13)}", 4),
+    ("--level medium --side friends", "ae, wait{", wait".repeat(13)}", 4),
   )
   with_game(() => {
     stages: List<Text> = [moves, "retry {slip + 1}", "retry 13", "look", "retry {slip}"]
@@ -688,7 +721,7 @@ test "a retry from after the slip that lost is refused, and names that slip" wit
 }
 
 test "u is refused like d, l and r, and the game can still be perfect" with scenarios {
-  (before, after) = ("e e e e s".words().list(), "up s n s n w".words().list())
+  (before, after) = (commands("e, e, e, e, s"), commands("up, s, n, s, n, w"))
   with_game(() => {
     start = transcript("--park 6 --level medium", before)
     printed =
@@ -704,7 +737,7 @@ test "u is refused like d, l and r, and the game can still be perfect" with scen
 test "a refused retry doesn't say that a game can't be won, when undos could win it"
     with scenarios {
   with_game(() => {
-    stages = ["e w e w e w e w", "retry 7", "review"]
+    stages = ["e, w, e, w, e, w, e, w", "retry 7", "review"]
     printed = printed_by("--park 6 --level easy", stages)
     expect printed[1].contains("You lose.")
     expect printed[2] == "Move 4 lost the game, so you can't retry a later move. Try retry 4.\n"
@@ -716,7 +749,7 @@ const readme: [u8] = embed "../README.md"
 
 test "doubling back onto a friend is a hug, as help and the README warn" with scenarios {
   with_game(() => {
-    printed = printed_by("--park 41 --level medium", ["n e", "w", "help"])
+    printed = printed_by("--park 41 --level medium", ["n, e", "w", "help"])
     expect last_scene(printed[1]).count(":") == 1  // Only the legend has one.
     expect printed[2].contains("(@)") and printed[2].contains("You lose.")
     for explanation in [printed[3], readme.utf8_lossy().replace("`", "")] {
@@ -734,7 +767,14 @@ const of_origin = "In the game that you're retrying:\n"
 
 test "a mistyped retry doesn't throw the finished game away" with scenarios {
   with_game(() => {
-    stages = ["e e e e s n s n s n w n w", "retry 1", "review", "retry 11", "w n w", "score"]
+    stages = [
+      "e, e, e, e, s, n, s, n, s, n, w, n, w",
+      "retry 1",
+      "review",
+      "retry 11",
+      "w, n, w",
+      "score",
+    ]
     printed = printed_by("--park 6 --level hard", stages)
     expect printed[3] == of_origin + no_slips
     expect printed[4].starts_with(retry_notice) and printed[4].contains("(S)")
@@ -750,7 +790,11 @@ test "in an unfinished retry, review and retry answer as they did when the game 
     asked = ["review", "retry 7", "retry 9"]
     printed = printed_by(
       "--park 6 --level easy",
-      ["e w e w e w e w"] + asked + ["retry 2", "e hint"] + asked + ["look", "retry 4", "score"],
+      ["e, w, e, w, e, w, e, w"]
+        + asked
+        + ["retry 2", "e, hint"]
+        + asked
+        + ["look", "retry 4", "score"],
     )
     expect printed[7] == of_origin + printed[2]
     expect printed[7].lines()[2].starts_with("Move 4:") and printed[7].lines()[2].ends_with(mark)
@@ -767,9 +811,9 @@ test "in an unfinished retry, review and retry answer as they did when the game 
 test "a finished retry is the one to review and retry, until a new game forgets it" with scenarios {
   with_game(() => {
     printed = printed_by("--park 6 --level medium", [
-      "e w s",
+      "e, w, s",
       "retry 3",
-      "e e e n s e w e w",
+      "e, e, e, n, s, e, w, e, w",
       "review",
       "retry 1",
       "retry 11",
@@ -789,7 +833,7 @@ test "a finished retry is the one to review and retry, until a new game forgets 
 
 test "undoing a retry's ending brings back the game that it came from" with scenarios {
   with_game(() => {
-    stages = ["e w", "s", "retry 1", "s s", "review", "undo", "review", "retry 3"]
+    stages = ["e, w", "s", "retry 1", "s, s", "review", "undo", "review", "retry 3"]
     printed = printed_by("--park 6", stages)
     expect printed[5] == "Move 2: south cost you 12 moves. The hint would have been east.\n"
     expect printed[7] == """
@@ -804,7 +848,13 @@ test "undoing a retry's ending brings back the game that it came from" with scen
 
 test "the friends can move between retries too" with scenarios {
   with_game(() => {
-    stages = ["ae wait ae ae ae ae bn be be be ae an aw", "retry 1", "retry 3", "retry 2", "score"]
+    stages = [
+      "ae, wait, ae, ae, ae, ae, bn, be, be, be, ae, an, aw",
+      "retry 1",
+      "retry 3",
+      "retry 2",
+      "score",
+    ]
     printed = printed_by("--park 6 --side friends --level hard", stages)
     expect printed[3] == "Move 2 lost the game, so you can't retry a later move. Try retry 2.\n"
     expect printed[4].contains("hug him in 12 moves, and no sooner.\n12 moves until sunset")
