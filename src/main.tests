@@ -1,6 +1,10 @@
 // These tests run the real main on a simulated machine.
 import random
 import server/scenarios { run_command }
+import ./end_to_end/games {
+  blunder, friends_hard_loss, hard_loss, late_chase, medium_win, needless_wait, pacing,
+  perfect_practice_sulk, perfect_sulk, recovery, small_slip,
+}
 import ./graph
 import ./helpers { wandering_move }
 import ./park { Square }
@@ -262,7 +266,7 @@ test "each obstacle is named" with scenarios {
 
 test "a sulker who lasts until par has a perfect sulk" with scenarios {
   with_game(() => {
-    printed = transcript("--park 6", commands("e, e, e, e, s, n, s, n, s, n, w, n, w, s"))
+    printed = transcript("--park 6", commands(perfect_practice_sulk))
     expect printed.contains("Bea skips north.") and not printed.contains("That cost you")
     expect printed.contains("HUG! Bea throws both arms around the sulker.")
     expect printed.contains("That took 14 moves, and par is 14. A perfect sulk!")
@@ -357,7 +361,7 @@ test "a hint or an undo keeps a game at par from being perfect" with scenarios {
   (before, after) =
     each(("hint", "look"), ("e, undo", "look"), ("s, w, undo, undo", "look"), ("look", "undo, s"))
   with_game(() => {
-    printed = printed_by("--park 6", [before, "e, e, e, e, s, n, s, n, s, n, w, n, w, s", after])
+    printed = printed_by("--park 6", [before, perfect_practice_sulk, after])
     expect printed[3].contains(
       "That took 14 moves, and par is 14. Well played, with a little help.\n"
     )
@@ -366,10 +370,7 @@ test "a hint or an undo keeps a game at par from being perfect" with scenarios {
 
 test "help that wasn't given, or was given in another game, leaves a game perfect" with scenarios {
   with_game(() => {
-    printed = printed_by("--park 6", [
-      "hint, again, undo, e, e, e, e, s, n, s, n, s, n, w, n, w, s",
-      "hint, look",
-    ])
+    printed = printed_by("--park 6", ["hint, again, undo, {perfect_practice_sulk}", "hint, look"])
     expect printed[2].contains("A perfect sulk!")
   })
 }
@@ -395,10 +396,7 @@ const none_left = "You have no lifelines left.\n"
 
 test "a sulker who never slips wins at hard" with scenarios {
   with_game(() => {
-    printed = printed_by("--park 6 --level hard", [
-      "hint, e, e, e, e, s, n, s, n, s, n, w, n, w",
-      "w, undo, hint",
-    ])
+    printed = printed_by("--park 6 --level hard", ["hint, {perfect_sulk}", "w, undo, hint"])
     expect printed[0].contains("The level is hard.")
     expect printed[0].contains("You can last until sunset.\n13 moves until sunset, and 0 lifelines")
     expect printed[1].starts_with("{none_left}Abe bounds east.")
@@ -418,7 +416,7 @@ test "a sulker who never slips wins at hard" with scenarios {
 
 test "a sulker who slips once at hard is hugged on the last move" with scenarios {
   with_game(() => {
-    printed = printed_by("--park 6 --level hard", ["e, w", "e, e, e, n, s, e, w, e, w, n, w"])
+    printed = printed_by("--park 6 --level hard", [small_slip, "{recovery}, n, w"])
     expect printed[1].contains("\"A hug within 11 moves, we promise!\"\n11 moves until sunset")
     expect printed[2].contains("throws both arms around the sulker.\nThat took 13 moves")
     expect printed[2].contains("You had more sulk left in you.\nYou lose.")
@@ -427,11 +425,7 @@ test "a sulker who slips once at hard is hugged on the last move" with scenarios
 
 test "a sulker at medium survives a small slip, but not a blunder" with scenarios {
   with_game(() => {
-    printed = printed_by("--park 6 --level medium", [
-      "e, w, e, e, e, n, s, e, w, e, w",
-      "again, e, w, s",
-      "undo",
-    ])
+    printed = printed_by("--park 6 --level medium", [medium_win, "again, {blunder}", "undo"])
     expect printed[1].contains("SUNSET!") and not printed[..2].join("").contains("promise")
     expect printed[1].contains(
       "11 moves, and par is 14. They gained on you, but not enough.\nYou win!"
@@ -444,11 +438,11 @@ test "a sulker at medium survives a small slip, but not a blunder" with scenario
 test "a slip that the friends can afford at medium loses at hard" with scenarios {
   with_game(() => {
     printed = printed_by("--park 6 --side friends --level medium", [
-      "ae, wait",
-      "ae, ae, ae, ae, bn, be, be, be, ae, an, aw, an, bn",
+      needless_wait,
+      "{late_chase}, an, bn",
       "level hard",
-      "ae, wait",
-      "ae, ae, ae, ae, bn, be, be, be, ae, an, aw",
+      needless_wait,
+      late_chase,
     ])
     expect printed[1].contains("That cost you 2 moves.")
     expect printed[1].contains("hug him in 13 moves, and no sooner.\n13 moves until sunset")
@@ -500,28 +494,25 @@ fn review_after(arguments: Str, stages: [Str]) -> Text {
 test "a review lists the slips, and marks the one that lost" with scenarios {
   set_time_limit(120s)
   with_game(() => {
-    expect review_after("--level hard", ["hint, e, e, e, e, s, n, s, n, s, n, w, n, w, w, undo"])
-      == no_slips
-    expect review_after("--level hard", ["e, w"]) == "There's no review until the game is over.\n"
-    expect review_after("--level hard", ["e, w, review, e, e, e, n, s, e, w, e, w, n, w"])
+    expect review_after("--level hard", ["hint, {perfect_sulk}, w, undo"]) == no_slips
+    expect review_after("--level hard", [small_slip])
+      == "There's no review until the game is over.\n"
+    expect review_after("--level hard", ["{small_slip}, review, {recovery}, n, w"])
       == "{west_slip} {mark}\n"
-    expect review_after("--level medium", ["e, w, e, e, e, n, s, e, w, e, w"]) == "{west_slip}\n"
-    expect review_after("--level medium", ["e, w, e, e, e, n, s, e, w, e, w, again, e, w, s, undo"])
-      == """
-        {west_slip}
-        Move 3: south cost you 10 moves. The hint would have been east. {mark}
+    expect review_after("--level medium", [medium_win]) == "{west_slip}\n"
+    expect review_after("--level medium", ["{medium_win}, again, {blunder}, undo"]) == """
+      {west_slip}
+      Move 3: south cost you 10 moves. The hint would have been east. {mark}
 
-        """
-    expect review_after("--side friends", [
-      "level hard",
-      "ae, wait, ae, ae, ae, ae, bn, be, be, be, ae, an, aw",
-    ]) == "Move 2: wait cost you 2 moves. The hint would have been Abe east. {mark}\n"
+      """
+    expect review_after("--side friends", ["level hard", friends_hard_loss])
+      == "Move 2: wait cost you 2 moves. The hint would have been Abe east. {mark}\n"
   })
 }
 
 test "a review in practice marks nothing, and leaves out undone moves" with scenarios {
   with_game(() => {
-    expect review_after("--level practice", ["e, w, undo, undo, s, w"])
+    expect review_after("--level practice", ["{small_slip}, undo, undo, s, w"])
       == "Move 2: west cost you 12 moves. The hint would have been east.\n"
   })
 }
@@ -536,14 +527,9 @@ const no_score = """
 
 test "a finished game counts once" with scenarios {
   with_game(() => {
-    stages = [
-      "e, w, e, e, e, n, s, e, w, e, w, review, again, e, w, s, undo, review",
-      "score",
-      "next",
-      "score",
-    ]
+    stages = ["{medium_win}, review, again, {blunder}, undo, review", "score", "next", "score"]
     printed = printed_by("--park 6 --level medium", stages)
-    expect printed[2] == no_score.replace("medium: 0 wins and 0 losses", "medium: 1 win and 1 loss")
+    expect printed[2] == score_of("medium", "1 win and 1 loss")
     expect printed[4] == printed[2] and not printed.join("").contains(left_unfinished)
   })
 }
@@ -560,7 +546,7 @@ test "leaving a game is a loss at its own level, but only once it has begun" wit
     expect printed[5].starts_with("{left_unfinished} easy.\nLeave Me")
     expect printed[5].contains("You're Abe and Bea.")
       and printed[5].contains("13 moves until sunset")
-    expect printed[6] == no_score.replace("easy: 0 wins and 0 losses", "easy: 0 wins and 1 loss")
+    expect printed[6] == score_of("easy", "0 wins and 1 loss")
   })
 }
 
@@ -572,13 +558,7 @@ test "practice has no sunset, lifelines or score" with scenarios {
   }
 
   with_game(() => {
-    printed = printed_by("--park 6", [
-      "e, e, e, e, s, n, s, n, s, n, w, n, w",
-      hinted,
-      "review",
-      "undo",
-      "score",
-    ])
+    printed = printed_by("--park 6", [perfect_sulk, hinted, "review", "undo", "score"])
     expect printed[0].contains("A hug within 14 moves, we promise!")
     expect printed[1].contains("\"A hug within 1 move, we promise!\"\nMove 14, par 14.")
     expect printed[2].count("Hint:") == 13 and not printed[2].contains("perfect")
@@ -604,7 +584,7 @@ fn score_of(level: Str, tally: Str) -> Text {
 
 test "a retry goes on from before the blunder, and the first loss stands" with scenarios {
   with_game(() => {
-    stages = ["e, w", "s", "retry 3", "e, e, e, n, s, e, w, e, w", "review", "score"]
+    stages = [small_slip, "s", "retry 3", recovery, "review", "score"]
     printed = printed_by("--park 6 --level medium", stages)
     expect printed[2].contains("You lose.")
     expect printed[3] == retry_notice + last_scene(printed[1]) and printed[3].contains("(S)")
@@ -618,11 +598,11 @@ test "a retry goes on from before the blunder, and the first loss stands" with s
 test "a retry is never perfect, but the game after it can be" with scenarios {
   with_game(() => {
     printed = printed_by("--park 6 --level hard", [
-      "e, w, e, e, e, n, s, e, w, e, w, n, w",
+      hard_loss,
       "retry 2",
       "e, e, e, s, n, s, n, s, n, w, n, w",
       "review",
-      "again, e, e, e, e, s, n, s, n, s, n, w, n, w",
+      "again, {perfect_sulk}",
       "score",
     ])
     expect printed[1].contains("You lose.")
@@ -638,13 +618,7 @@ test "a retry is never perfect, but the game after it can be" with scenarios {
 
 test "leaving a retry halfway is no loss" with scenarios {
   with_game(() => {
-    stages = [
-      "ae, wait, ae, ae, ae, ae, bn, be, be, be, ae, an, aw",
-      "retry 2",
-      "ae",
-      "next",
-      "score",
-    ]
+    stages = [friends_hard_loss, "retry 2", "ae", "next", "score"]
     printed = printed_by("--park 6 --side friends --level hard", stages)
     expect printed[1].contains("You lose.")
     expect printed[2].contains("hug him in 12 moves, and no sooner.\n12 moves until sunset")
@@ -669,7 +643,7 @@ test "a retry refills the lifelines, and can be undone and retried" with scenari
 
 test "a practice game can be retried, but only once it's over" with scenarios {
   with_game(() => {
-    printed = printed_by("--park 6", ["e, w", "retry 1", "look", "s", "retry 2"])
+    printed = printed_by("--park 6", [small_slip, "retry 1", "look", "s", "retry 2"])
     expect printed[2] == "There's no retry until the game is over.\n"
     expect printed[3] == last_scene(printed[1]) and printed[3].contains("Move 3,")
     expect printed[4].ends_with("What now? (undo, review, retry, again, swap, next, quit)\n")
@@ -681,7 +655,7 @@ test "a practice game can be retried, but only once it's over" with scenarios {
 test "a retry needs the number of a move, and the first win stands" with scenarios {
   with_game(() => {
     printed = printed_by("--park 6 --level hard", [
-      "e, e, e, e, s, n, s, n, s, n, w, n, w",
+      perfect_sulk,
       "retry",
       "retry 0",
       "retry 14",
@@ -705,8 +679,8 @@ test "a retry needs the number of a move, and the first win stands" with scenari
 test "a retry from after the slip that lost is refused, and names that slip" with scenarios {
   set_time_limit(120s)
   (arguments, moves, slip) = each(
-    ("--level hard", "e, w, e, e, e, n, s, e, w, e, w, n, w", 2),
-    ("--level hard --side friends", "ae, wait, ae, ae, ae, ae, bn, be, be, be, ae, an, aw", 2),
+    ("--level hard", hard_loss, 2),
+    ("--level hard --side friends", friends_hard_loss, 2),
     // The first wait spends both spare moves, and it's the third that loses.
     ("--level medium --side friends", "ae, wait{", wait".repeat(13)}", 4),
   )
@@ -737,7 +711,7 @@ test "u is refused like d, l and r, and the game can still be perfect" with scen
 test "a refused retry doesn't say that a game can't be won, when undos could win it"
     with scenarios {
   with_game(() => {
-    stages = ["e, w, e, w, e, w, e, w", "retry 7", "review"]
+    stages = [pacing, "retry 7", "review"]
     printed = printed_by("--park 6 --level easy", stages)
     expect printed[1].contains("You lose.")
     expect printed[2] == "Move 4 lost the game, so you can't retry a later move. Try retry 4.\n"
@@ -767,14 +741,7 @@ const of_origin = "In the game that you're retrying:\n"
 
 test "a mistyped retry doesn't throw the finished game away" with scenarios {
   with_game(() => {
-    stages = [
-      "e, e, e, e, s, n, s, n, s, n, w, n, w",
-      "retry 1",
-      "review",
-      "retry 11",
-      "w, n, w",
-      "score",
-    ]
+    stages = [perfect_sulk, "retry 1", "review", "retry 11", "w, n, w", "score"]
     printed = printed_by("--park 6 --level hard", stages)
     expect printed[3] == of_origin + no_slips
     expect printed[4].starts_with(retry_notice) and printed[4].contains("(S)")
@@ -790,11 +757,7 @@ test "in an unfinished retry, review and retry answer as they did when the game 
     asked = ["review", "retry 7", "retry 9"]
     printed = printed_by(
       "--park 6 --level easy",
-      ["e, w, e, w, e, w, e, w"]
-        + asked
-        + ["retry 2", "e, hint"]
-        + asked
-        + ["look", "retry 4", "score"],
+      [pacing] + asked + ["retry 2", "e, hint"] + asked + ["look", "retry 4", "score"],
     )
     expect printed[7] == of_origin + printed[2]
     expect printed[7].lines()[2].starts_with("Move 4:") and printed[7].lines()[2].ends_with(mark)
@@ -811,9 +774,9 @@ test "in an unfinished retry, review and retry answer as they did when the game 
 test "a finished retry is the one to review and retry, until a new game forgets it" with scenarios {
   with_game(() => {
     printed = printed_by("--park 6 --level medium", [
-      "e, w, s",
+      blunder,
       "retry 3",
-      "e, e, e, n, s, e, w, e, w",
+      recovery,
       "review",
       "retry 1",
       "retry 11",
@@ -833,7 +796,7 @@ test "a finished retry is the one to review and retry, until a new game forgets 
 
 test "undoing a retry's ending brings back the game that it came from" with scenarios {
   with_game(() => {
-    stages = ["e, w", "s", "retry 1", "s, s", "review", "undo", "review", "retry 3"]
+    stages = [small_slip, "s", "retry 1", "s, s", "review", "undo", "review", "retry 3"]
     printed = printed_by("--park 6", stages)
     expect printed[5] == "Move 2: south cost you 12 moves. The hint would have been east.\n"
     expect printed[7] == """
@@ -848,13 +811,7 @@ test "undoing a retry's ending brings back the game that it came from" with scen
 
 test "the friends can move between retries too" with scenarios {
   with_game(() => {
-    stages = [
-      "ae, wait, ae, ae, ae, ae, bn, be, be, be, ae, an, aw",
-      "retry 1",
-      "retry 3",
-      "retry 2",
-      "score",
-    ]
+    stages = [friends_hard_loss, "retry 1", "retry 3", "retry 2", "score"]
     printed = printed_by("--park 6 --side friends --level hard", stages)
     expect printed[3] == "Move 2 lost the game, so you can't retry a later move. Try retry 2.\n"
     expect printed[4].contains("hug him in 12 moves, and no sooner.\n12 moves until sunset")
