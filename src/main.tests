@@ -1,42 +1,22 @@
 // These tests run the real main on a simulated machine.
 import random
 import server/scenarios { run_command }
+import ./end_to_end/answers {
+  is_final, left_unfinished, losing_mark, no_score, no_slips, none_left, of_origin, retry_notice,
+  score_of, west_slip,
+}
 import ./end_to_end/games {
   blunder, friends_hard_loss, hard_loss, late_chase, medium_win, needless_wait, pacing,
   perfect_practice_sulk, perfect_sulk, recovery, small_slip,
 }
+import ./end_to_end/script { commands, last_scene, printed_by, transcript }
 import ./graph
 import ./helpers { wandering_move }
 import ./park { Square }
 import ./picture
 import ./rules { Position }
 
-fn with_game(scene: fn()) { scenarios.run(main, autostart: false, scene) }
-
-// Plays the lines, and returns all that was printed.
-fn transcript(arguments: Str, lines: [Str]) -> Text {
-  run = run_command(arguments, input: lines.join("\n"))
-  expect run.exit_code == 0 and run.stderr == ""
-  run.stdout
-}
-
-// Splits a list such as "e, hint, park 7" at its commas.
-fn commands(list: Str) -> List<Str> { list.split_text(", ").list() }
-
-// Plays the stages in one run, and returns the opening and then what each stage printed. A stage is
-// one command, or several with commas between them.
-fn printed_by(arguments: Str, stages: [Str]) -> List<Text> {
-  var lines = List<Str>()
-  for stage in stages {
-    lines.push("---")  // The answer to this shows where the stage begins.
-    lines.extend(commands(stage))
-  }
-
-  parts =
-    transcript(arguments, lines).split_text("{narrator.not_understood}\n").map(part => "{part}")
-  expect parts.size == stages.size + 1  // Every command was understood.
-  parts
-}
+pub fn with_game(scene: fn()) { scenarios.run(main, autostart: false, scene) }
 
 test "mistyped and forbidden moves cost nothing" with scenarios {
   with_game(() => {
@@ -391,9 +371,6 @@ test "level keeps the park and the side, and other new games keep the level" wit
   })
 }
 
-const is_final = "The game is over, and the result is final.\n"
-const none_left = "You have no lifelines left.\n"
-
 test "a sulker who never slips wins at hard" with scenarios {
   with_game(() => {
     printed = printed_by("--park 6 --level hard", ["hint, {perfect_sulk}", "w, undo, hint"])
@@ -482,10 +459,6 @@ test "a repeated hint stays free after a move or an undo that didn't happen" wit
   })
 }
 
-const no_slips = "There are no slips to review.\n"
-const west_slip = "Move 2: west cost you 1 move. The hint would have been east."
-const mark = "This slip lost the game."
-
 // Plays the stages in park 6, and returns what `review` then prints.
 fn review_after(arguments: Str, stages: [Str]) -> Text {
   printed_by("--park 6 {arguments}", stages + ["review"])[stages.size + 1]
@@ -498,15 +471,15 @@ test "a review lists the slips, and marks the one that lost" with scenarios {
     expect review_after("--level hard", [small_slip])
       == "There's no review until the game is over.\n"
     expect review_after("--level hard", ["{small_slip}, review, {recovery}, n, w"])
-      == "{west_slip} {mark}\n"
+      == "{west_slip} {losing_mark}\n"
     expect review_after("--level medium", [medium_win]) == "{west_slip}\n"
     expect review_after("--level medium", ["{medium_win}, again, {blunder}, undo"]) == """
       {west_slip}
-      Move 3: south cost you 10 moves. The hint would have been east. {mark}
+      Move 3: south cost you 10 moves. The hint would have been east. {losing_mark}
 
       """
     expect review_after("--side friends", ["level hard", friends_hard_loss])
-      == "Move 2: wait cost you 2 moves. The hint would have been Abe east. {mark}\n"
+      == "Move 2: wait cost you 2 moves. The hint would have been Abe east. {losing_mark}\n"
   })
 }
 
@@ -516,14 +489,6 @@ test "a review in practice marks nothing, and leaves out undone moves" with scen
       == "Move 2: west cost you 12 moves. The hint would have been east.\n"
   })
 }
-
-const left_unfinished = "You left that game unfinished, so it counts as a loss at"
-const no_score = """
-  At easy: 0 wins and 0 losses.
-  At medium: 0 wins and 0 losses.
-  At hard: 0 wins and 0 losses.
-
-  """
 
 test "a finished game counts once" with scenarios {
   with_game(() => {
@@ -569,17 +534,6 @@ test "practice has no sunset, lifelines or score" with scenarios {
       expect not printed.join("").contains(words)
     }
   })
-}
-
-const retry_notice = "This is a retry, and it isn't scored.\n"
-
-// Returns the last park that was drawn, and all that follows it.
-fn last_scene(printed: Str) -> Text {
-  "\n{printed.split_text("\n\n").list().last() else panic("a split has a part")}"
-}
-
-fn score_of(level: Str, tally: Str) -> Text {
-  no_score.replace("{level}: 0 wins and 0 losses", "{level}: {tally}")
 }
 
 test "a retry goes on from before the blunder, and the first loss stands" with scenarios {
@@ -737,8 +691,6 @@ test "doubling back onto a friend is a hug, as help and the README warn" with sc
   })
 }
 
-const of_origin = "In the game that you're retrying:\n"
-
 test "a mistyped retry doesn't throw the finished game away" with scenarios {
   with_game(() => {
     stages = [perfect_sulk, "retry 1", "review", "retry 11", "w, n, w", "score"]
@@ -760,7 +712,8 @@ test "in an unfinished retry, review and retry answer as they did when the game 
       [pacing] + asked + ["retry 2", "e, hint"] + asked + ["look", "retry 4", "score"],
     )
     expect printed[7] == of_origin + printed[2]
-    expect printed[7].lines()[2].starts_with("Move 4:") and printed[7].lines()[2].ends_with(mark)
+    expect printed[7].lines()[2].starts_with("Move 4:")
+      and printed[7].lines()[2].ends_with(losing_mark)
     expect printed[8] == printed[3]
     expect printed[9] == "Type retry and the number of a move, from 1 to 8.\n"
     expect printed[9] == printed[4]
