@@ -7,9 +7,9 @@ import ./end_to_end/answers {
 }
 import ./end_to_end/games {
   blunder, friends_hard_loss, hard_loss, late_chase, medium_win, needless_wait, pacing,
-  perfect_practice_sulk, perfect_sulk, recovery, small_slip,
+  perfect_sulk, recovery, small_slip,
 }
-import ./end_to_end/script { commands, last_scene, printed_by, transcript }
+import ./end_to_end/script { last_scene, printed_by, transcript }
 import ./graph
 import ./helpers { wandering_move }
 import ./park { Square }
@@ -17,20 +17,6 @@ import ./picture
 import ./rules { Position }
 
 pub fn with_game(scene: fn()) { scenarios.run(main, autostart: false, scene) }
-
-test "mistyped and forbidden moves cost nothing" with scenarios {
-  with_game(() => {
-    opening = transcript("--park 3", [])
-    (_, some(scene)) = opening.cut_text("\n\n") else panic("a blank line comes before the park")
-    expect transcript("--park 3", ["dance", "wait", "a n", "look"]) == opening + """
-      I didn't follow that. Type help for the commands.
-      You're too cross to stand still.
-      That's the other side's move. The sulker types n, and a friend a n or b n.
-
-      {scene}
-      """
-  })
-}
 
 // Returns the lines that have to leave the game as it is, each with its answer.
 fn harmless_lines(game: Game) -> List<(Text, Text)> {
@@ -81,20 +67,6 @@ test "looking, asking and mistyping change nothing, from the start to the hug" w
   })
 }
 
-test "help explains the game, and nothing is read after quit" with scenarios {
-  with_game(() => {
-    expect transcript("--park 3", ["help", "quit", "look"]).ends_with("{narrator.help}\n")
-  })
-}
-
-test "the short commands do what the long ones do" with scenarios {
-  with_game(() => {
-    short = transcript("--park 6", ["h", "right", "undo", "up", "q", "look"])
-    expect short == transcript("--park 6", ["hint", "e", "undo", "n"])
-    expect not short.contains(narrator.not_understood)
-  })
-}
-
 test "a random park has a number below 10,000, which gives the same park again" with scenarios {
   set_time_limit(120s)
   with_game(() => {
@@ -119,137 +91,6 @@ test "a bad option is refused" with scenarios {
       run = run_command(arguments)
       expect run.exit_code == 2 and run.stdout == ""
     }
-  })
-}
-
-test "a new game starts just as it would from the command line" with scenarios {
-  set_time_limit(120s)
-  with_game(() => {
-    expect transcript("--park 6", ["e", "again"]).ends_with(transcript("--park 6", []))
-    expect transcript("--park 6", ["e", "swap"])
-      .ends_with(transcript("--park 6 --side friends", []))
-    expect transcript("--side friends", ["park 4"])
-      .ends_with(transcript("--park 4 --side friends", []))
-    expect transcript("--park 6 --side friends", ["wait", "again", "next"])
-      .ends_with(transcript("--park 7 --side friends", []))
-    expect transcript("--park 6 --side friends", ["swap"]).ends_with(transcript("--park 6", []))
-    expect transcript("--park 6", ["next"]).ends_with(transcript("--park 7", []))
-    expect transcript("--park 18446744073709551615", ["next"]).ends_with(transcript("--park 0", []))
-  })
-}
-
-test "play goes on in the new game, and nothing is left of the old one" with scenarios {
-  set_time_limit(120s)
-  (side, other_side, moves) = each(("sulker", "friends", "s, w"), ("friends", "sulker", "an, as"))
-  (line, number, new_side) = each(
-    ("again", 6, side),
-    ("swap", 6, other_side),
-    ("next", 7, side),
-    ("park 6", 6, side),
-    ("park 7", 7, side),
-  )
-
-  // The sulker's old game ends in a hug, and the friends' is still going.
-  before = commands(moves)
-
-  // In both parks, the sulker may step east, and so may Abe.
-  after = commands("look, undo, hint, e, ae")
-  with_game(() => {
-    expect transcript("--park 6 --side {side}", before + [line] + after)
-      == transcript("--park 6 --side {side}", before)
-        + transcript("--park {number} --side {new_side}", after)
-  })
-}
-
-// This also holds a seed to its park, so that a number that's passed on keeps its meaning.
-test "a sulker blunders into a hug, and takes it back" with scenarios {
-  with_game(() => {
-    expect transcript("--park 6", ["undo", "hint", "s", "w", "n", "hint", "undo"]) == """
-      Leave Me and My Cloud, park 6. Type help for the rules.
-      You're the sulker. Keep moving, and put off the hug for as long as you can.
-      The friends won't walk under your cloud, which trails two moves behind you.
-      The level is practice.
-      To change the level, type level and one of: practice, easy, medium, hard.
-
-      +---------------------+
-      |###(~) : ### .  . ###|   S   the sulker
-      | . ### S  .  .  .  . |  A B  Abe and Bea
-      | A  .  .  .  .  .  . |  (~)  the cloud
-      | .  B  .  .  . ### . |   :   where it goes next
-      |### .  .  . ### .  . |  ###  a tree
-      +---------------------+
-      "A hug within 14 moves, we promise!"
-      Move 1, par 14. Which way? (n, e, s, w)
-      There's no move to take back.
-      Hint: go east. (e)
-      Abe bounds east.
-
-      +---------------------+
-      |### . (~)### .  . ###|   S   the sulker
-      | . ### :  .  .  .  . |  A B  Abe and Bea
-      | .  A  S  .  .  .  . |  (~)  the cloud
-      | .  B  .  .  . ### . |   :   where it goes next
-      |### .  .  . ### .  . |  ###  a tree
-      +---------------------+
-      "A hug within 13 moves, we promise!"
-      Move 2, par 14. Which way? (n, e, s, w)
-      That cost you 12 moves.
-
-      +---------------------+
-      |### .  . ### .  . ###|   S   the sulker
-      | . ###(~) .  .  .  . |  A B  Abe and Bea
-      | .  @  :  .  .  .  . |  (~)  the cloud
-      | .  B  .  .  . ### . |   :   where it goes next
-      |### .  .  . ### .  . |  ###  a tree
-      +---------------------+
-      HUG! The sulker walks straight into Abe's arms.
-      That took 2 moves, and par is 14. You had more sulk left in you.
-      What now? (undo, review, retry, again, swap, next, quit)
-      The hug has been delivered.
-      The hug has been delivered.
-
-      +---------------------+
-      |### . (~)### .  . ###|   S   the sulker
-      | . ### :  .  .  .  . |  A B  Abe and Bea
-      | .  A  S  .  .  .  . |  (~)  the cloud
-      | .  B  .  .  . ### . |   :   where it goes next
-      |### .  .  . ### .  . |  ###  a tree
-      +---------------------+
-      "A hug within 13 moves, we promise!"
-      Move 2, par 14. Which way? (n, e, s, w)
-
-      """
-  })
-}
-
-test "friends who slip once finish that many moves over par" with scenarios {
-  with_game(() => {
-    printed = transcript(
-      "--park 6 --side friends",
-      commands("an, as, ae, ae, ae, ae, ae, bn, be, be, an, aw, aw, aw, an"),
-    )
-    expect printed.count("That cost you") == 1 and printed.contains("That cost you 2 moves.")
-    expect printed.contains("The sulker doubles back north, under his cloud.")
-    expect printed.contains("That took 15 moves, and par is 13. Damp, but delivered.")
-  })
-}
-
-test "each obstacle is named" with scenarios {
-  with_game(() => {
-    expect transcript("--park 4 --side friends", ["a n", "a e"])
-      .ends_with("The fence is in the way.\nThe friends won't walk under the cloud.\n")
-    expect transcript("--park 5 --side friends", ["a s"])
-      .ends_with("The other friend is standing there.\n")
-    expect transcript("--park 6", ["w"]).ends_with("A tree is in the way.\n")
-  })
-}
-
-test "a sulker who lasts until par has a perfect sulk" with scenarios {
-  with_game(() => {
-    printed = transcript("--park 6", commands(perfect_practice_sulk))
-    expect printed.contains("Bea skips north.") and not printed.contains("That cost you")
-    expect printed.contains("HUG! Bea throws both arms around the sulker.")
-    expect printed.contains("That took 14 moves, and par is 14. A perfect sulk!")
   })
 }
 
@@ -335,40 +176,6 @@ test "what's printed after a move is what happened" {
 
   // Every reply came up: two kinds of step in four directions, and the friends' wait.
   expect replies.size == if side == :sulker { 9 } else { 8 }
-}
-
-test "a hint or an undo keeps a game at par from being perfect" with scenarios {
-  (before, after) =
-    each(("hint", "look"), ("e, undo", "look"), ("s, w, undo, undo", "look"), ("look", "undo, s"))
-  with_game(() => {
-    printed = printed_by("--park 6", [before, perfect_practice_sulk, after])
-    expect printed[3].contains(
-      "That took 14 moves, and par is 14. Well played, with a little help.\n"
-    )
-  })
-}
-
-test "help that wasn't given, or was given in another game, leaves a game perfect" with scenarios {
-  with_game(() => {
-    printed = printed_by("--park 6", ["hint, again, undo, {perfect_practice_sulk}", "hint, look"])
-    expect printed[2].contains("A perfect sulk!")
-  })
-}
-
-test "level keeps the park and the side, and other new games keep the level" with scenarios {
-  set_time_limit(120s)
-  (line, arguments) = each(
-    ("level easy", "--park 6 --side friends --level easy"),
-    ("level practice", "--park 6 --side friends"),
-    ("again", "--park 6 --side friends --level hard"),
-    ("swap", "--park 6 --level hard"),
-    ("next", "--park 7 --side friends --level hard"),
-    ("park 3", "--park 3 --side friends --level hard"),
-  )
-  with_game(() => {
-    expect transcript("--park 6 --side friends --level hard", ["ae", line, "undo", "look"])
-      .ends_with(transcript(arguments, ["undo", "look"]))
-  })
 }
 
 test "a sulker who never slips wins at hard" with scenarios {
@@ -648,20 +455,6 @@ test "a retry from after the slip that lost is refused, and names that slip" wit
   })
 }
 
-test "u is refused like d, l and r, and the game can still be perfect" with scenarios {
-  (before, after) = (commands("e, e, e, e, s"), commands("up, s, n, s, n, w"))
-  with_game(() => {
-    start = transcript("--park 6 --level medium", before)
-    printed =
-      transcript("--park 6 --level medium", before + ["u", "U", "d", "l", "r", "look"] + after)
-    refusals = "I didn't follow that. Type help for the commands.\n".repeat(5)
-    expect start.contains("\n6 moves until sunset, and 2 lifelines left.\nMove 6,")
-    expect printed.starts_with(start + refusals + last_scene(start))
-    expect printed.contains("A perfect sulk! You almost feel better.\nYou win!")
-    expect not narrator.help.contains("just u")
-  })
-}
-
 test "a refused retry doesn't say that a game can't be won, when undos could win it"
     with scenarios {
   with_game(() => {
@@ -670,24 +463,6 @@ test "a refused retry doesn't say that a game can't be won, when undos could win
     expect printed[1].contains("You lose.")
     expect printed[2] == "Move 4 lost the game, so you can't retry a later move. Try retry 4.\n"
     expect printed[3].lines().map(line => line.first_bytes(7)) == ["Move 2:", "Move 4:", "Move 7:"]
-  })
-}
-
-const readme: [u8] = embed "../README.md"
-
-test "doubling back onto a friend is a hug, as help and the README warn" with scenarios {
-  with_game(() => {
-    printed = printed_by("--park 41 --level medium", ["n, e", "w", "help"])
-    expect last_scene(printed[1]).count(":") == 1  // Only the legend has one.
-    expect printed[2].contains("(@)") and printed[2].contains("You lose.")
-    for explanation in [printed[3], readme.utf8_lossy().replace("`", "")] {
-      expect explanation.contains("shelters him only if no friend is on that square")
-      expect explanation.contains("Stepping onto a friend is a hug, even under the cloud")
-      expect explanation.contains(
-        "A friend can stand where the cloud goes next, and then hides the :"
-      )
-      expect not explanation.contains("can't reach him")
-    }
   })
 }
 

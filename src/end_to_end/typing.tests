@@ -1,0 +1,47 @@
+// What a line means, and what a mistyped one costs.
+import server/scenarios
+import ../main { with_game }
+import ../narrator
+import ./script { commands, last_scene, transcript }
+
+test "mistyped and forbidden moves cost nothing" with scenarios {
+  with_game(() => {
+    opening = transcript("--park 3", [])
+    (_, some(scene)) = opening.cut_text("\n\n") else panic("a blank line comes before the park")
+    expect transcript("--park 3", ["dance", "wait", "a n", "look"]) == opening + """
+      I didn't follow that. Type help for the commands.
+      You're too cross to stand still.
+      That's the other side's move. The sulker types n, and a friend a n or b n.
+
+      {scene}
+      """
+  })
+}
+
+test "the short commands do what the long ones do" with scenarios {
+  with_game(() => {
+    short = transcript("--park 6", ["h", "right", "undo", "up", "q", "look"])
+    expect short == transcript("--park 6", ["hint", "e", "undo", "n"])
+    expect not short.contains(narrator.not_understood)
+  })
+}
+
+test "u is refused like d, l and r, and the game can still be perfect" with scenarios {
+  (before, after) = (commands("e, e, e, e, s"), commands("up, s, n, s, n, w"))
+  with_game(() => {
+    start = transcript("--park 6 --level medium", before)
+    printed =
+      transcript("--park 6 --level medium", before + ["u", "U", "d", "l", "r", "look"] + after)
+    refusals = "I didn't follow that. Type help for the commands.\n".repeat(5)
+    expect start.contains("\n6 moves until sunset, and 2 lifelines left.\nMove 6,")
+    expect printed.starts_with(start + refusals + last_scene(start))
+    expect printed.contains("A perfect sulk! You almost feel better.\nYou win!")
+    expect not narrator.help.contains("just u")
+  })
+}
+
+test "help explains the game, and nothing is read after quit" with scenarios {
+  with_game(() => {
+    expect transcript("--park 3", ["help", "quit", "look"]).ends_with("{narrator.help}\n")
+  })
+}
