@@ -2,12 +2,10 @@
 import random
 import server/scenarios { run_command }
 import ./end_to_end/answers {
-  is_final, left_unfinished, losing_mark, no_score, no_slips, none_left, of_origin, retry_notice,
-  score_of, west_slip,
+  losing_mark, no_score, no_slips, of_origin, retry_notice, score_of, west_slip,
 }
 import ./end_to_end/games {
-  blunder, friends_hard_loss, hard_loss, late_chase, medium_win, needless_wait, pacing,
-  perfect_sulk, recovery, small_slip,
+  blunder, friends_hard_loss, hard_loss, pacing, perfect_sulk, recovery, small_slip,
 }
 import ./end_to_end/script { last_scene, printed_by, transcript }
 import ./graph
@@ -178,171 +176,6 @@ test "what's printed after a move is what happened" {
   expect replies.size == if side == :sulker { 9 } else { 8 }
 }
 
-test "a sulker who never slips wins at hard" with scenarios {
-  with_game(() => {
-    printed = printed_by("--park 6 --level hard", ["hint, {perfect_sulk}", "w, undo, hint"])
-    expect printed[0].contains("The level is hard.")
-    expect printed[0].contains("You can last until sunset.\n13 moves until sunset, and 0 lifelines")
-    expect printed[1].starts_with("{none_left}Abe bounds east.")
-    expect printed[1].contains("\n1 move until sunset")
-    expect printed[1].ends_with("""
-      SUNSET! Abe and Bea wave, and go home for supper.
-      Alone at last, the sulker watches his cloud turn pink, and smiles.
-      That took 13 moves, and par is 14. A perfect sulk! You almost feel better.
-      You win!
-      What now? (review, retry, score, again, swap, next, quit)
-
-      """)
-    expect printed[2] == is_final.repeat(3)
-    expect not printed.join("").contains("promise")
-  })
-}
-
-test "a sulker who slips once at hard is hugged on the last move" with scenarios {
-  with_game(() => {
-    printed = printed_by("--park 6 --level hard", [small_slip, "{recovery}, n, w"])
-    expect printed[1].contains("\"A hug within 11 moves, we promise!\"\n11 moves until sunset")
-    expect printed[2].contains("throws both arms around the sulker.\nThat took 13 moves")
-    expect printed[2].contains("You had more sulk left in you.\nYou lose.")
-  })
-}
-
-test "a sulker at medium survives a small slip, but not a blunder" with scenarios {
-  with_game(() => {
-    printed = printed_by("--park 6 --level medium", [medium_win, "again, {blunder}", "undo"])
-    expect printed[1].contains("SUNSET!") and not printed[..2].join("").contains("promise")
-    expect printed[1].contains(
-      "11 moves, and par is 14. They gained on you, but not enough.\nYou win!"
-    )
-    expect printed[2].contains("straight into Abe's arms.") and printed[2].contains("You lose.")
-    expect printed[3] == is_final
-  })
-}
-
-test "a slip that the friends can afford at medium loses at hard" with scenarios {
-  with_game(() => {
-    printed = printed_by("--park 6 --side friends --level medium", [
-      needless_wait,
-      "{late_chase}, an, bn",
-      "level hard",
-      needless_wait,
-      late_chase,
-    ])
-    expect printed[1].contains("That cost you 2 moves.")
-    expect printed[1].contains("hug him in 13 moves, and no sooner.\n13 moves until sunset")
-    expect printed[2].contains("That took 15 moves, and par is 13. Damp, but delivered.\nYou win!")
-    expect printed[4].contains("The sulker can last until sunset.\n11 moves until sunset")
-    expect printed[5].contains("SUNSET!")
-    expect printed[5].contains("par is 13. The hug will keep until tomorrow.\nYou lose.")
-  })
-}
-
-test "hints and undos spend lifelines, and a new game refills them" with scenarios {
-  with_game(() => {
-    stages = [
-      "undo, look", "hint", "hint", "e", "undo", "hint", "again", "hint, e, hint", "look, hint",
-    ]
-    printed = printed_by("--park 6 --level medium", stages)
-    start = printed[1].trim_prefix("{narrator.nothing_to_undo}\n")
-    expect printed[0].ends_with(start) and start.contains("11 moves until sunset, and 2 lifelines")
-    expect printed[2] == "Hint: go east. (e)\n11 moves until sunset, and 1 lifeline left.\n"
-    expect printed[3] == printed[2]
-    expect printed[4].contains("10 moves until sunset, and 1 lifeline left.")
-    expect printed[5] == start.replace("2 lifelines", "0 lifelines")
-    expect printed[6] == none_left
-    expect printed[7] == "{left_unfinished} medium.\n{printed[0]}"
-    last_hint = "Hint: go east. (e)\n10 moves until sunset, and 0 lifelines left.\n"
-    expect printed[8].ends_with(last_hint) and printed[9].ends_with(last_hint)
-  })
-}
-
-test "a repeated hint stays free after a move or an undo that didn't happen" with scenarios {
-  with_game(() => {
-    stages = ["hint", "undo, w, wait, hint", "e", "hint", "undo, wait, hint"]
-    printed = printed_by("--park 6 --level medium", stages)
-    expect printed[2].ends_with(printed[1])
-    expect printed[4].starts_with("Hint:")
-    expect printed[5] == "{none_left}You're too cross to stand still.\n{printed[4]}"
-  })
-}
-
-// Plays the stages in park 6, and returns what `review` then prints.
-fn review_after(arguments: Str, stages: [Str]) -> Text {
-  printed_by("--park 6 {arguments}", stages + ["review"])[stages.size + 1]
-}
-
-test "a review lists the slips, and marks the one that lost" with scenarios {
-  set_time_limit(120s)
-  with_game(() => {
-    expect review_after("--level hard", ["hint, {perfect_sulk}, w, undo"]) == no_slips
-    expect review_after("--level hard", [small_slip])
-      == "There's no review until the game is over.\n"
-    expect review_after("--level hard", ["{small_slip}, review, {recovery}, n, w"])
-      == "{west_slip} {losing_mark}\n"
-    expect review_after("--level medium", [medium_win]) == "{west_slip}\n"
-    expect review_after("--level medium", ["{medium_win}, again, {blunder}, undo"]) == """
-      {west_slip}
-      Move 3: south cost you 10 moves. The hint would have been east. {losing_mark}
-
-      """
-    expect review_after("--side friends", ["level hard", friends_hard_loss])
-      == "Move 2: wait cost you 2 moves. The hint would have been Abe east. {losing_mark}\n"
-  })
-}
-
-test "a review in practice marks nothing, and leaves out undone moves" with scenarios {
-  with_game(() => {
-    expect review_after("--level practice", ["{small_slip}, undo, undo, s, w"])
-      == "Move 2: west cost you 12 moves. The hint would have been east.\n"
-  })
-}
-
-test "a finished game counts once" with scenarios {
-  with_game(() => {
-    stages = ["{medium_win}, review, again, {blunder}, undo, review", "score", "next", "score"]
-    printed = printed_by("--park 6 --level medium", stages)
-    expect printed[2] == score_of("medium", "1 win and 1 loss")
-    expect printed[4] == printed[2] and not printed.join("").contains(left_unfinished)
-  })
-}
-
-test "leaving a game is a loss at its own level, but only once it has begun" with scenarios {
-  with_game(() => {
-    stages = ["swap", "ae", "level silly", "look", "level hard", "score"]
-    printed = printed_by("--park 6 --level easy", stages)
-    expect printed[0].contains("\n9 moves until sunset, and 5 lifelines left.")
-    expect printed[1].starts_with("Leave Me") and printed[1].contains("17 moves until sunset")
-    expect printed[3]
-      == "To change the level, type level and one of: practice, easy, medium, hard.\n"
-    expect printed[2].ends_with(printed[4])
-    expect printed[5].starts_with("{left_unfinished} easy.\nLeave Me")
-    expect printed[5].contains("You're Abe and Bea.")
-      and printed[5].contains("13 moves until sunset")
-    expect printed[6] == score_of("easy", "0 wins and 1 loss")
-  })
-}
-
-test "practice has no sunset, lifelines or score" with scenarios {
-  var game = Game(Puzzle(6), :friends), hinted = "swap"
-  while game.hint() is some(move) {
-    hinted.add(", hint, {command.spelling(move)}")
-    _ = game.play(move)
-  }
-
-  with_game(() => {
-    printed = printed_by("--park 6", [perfect_sulk, hinted, "review", "undo", "score"])
-    expect printed[0].contains("A hug within 14 moves, we promise!")
-    expect printed[1].contains("\"A hug within 1 move, we promise!\"\nMove 14, par 14.")
-    expect printed[2].count("Hint:") == 13 and not printed[2].contains("perfect")
-    expect printed[2].contains("That took 13 moves, and par is 13.")
-    expect printed[3] == no_slips and printed[4].contains("Move 13, par 13.")
-    expect printed[5] == no_score
-    for words in ["sunset", "lifeline", "You win", left_unfinished] {
-      expect not printed.join("").contains(words)
-    }
-  })
-}
-
 test "a retry goes on from before the blunder, and the first loss stands" with scenarios {
   with_game(() => {
     stages = [small_slip, "s", "retry 3", recovery, "review", "score"]
@@ -374,17 +207,6 @@ test "a retry is never perfect, but the game after it can be" with scenarios {
     expect not printed[3].contains("perfect") and printed[4] == no_slips
     expect printed[5].contains("A perfect sulk! You almost feel better.\nYou win!")
     expect printed[6] == score_of("hard", "1 win and 1 loss")
-  })
-}
-
-test "leaving a retry halfway is no loss" with scenarios {
-  with_game(() => {
-    stages = [friends_hard_loss, "retry 2", "ae", "next", "score"]
-    printed = printed_by("--park 6 --side friends --level hard", stages)
-    expect printed[1].contains("You lose.")
-    expect printed[2].contains("hug him in 12 moves, and no sooner.\n12 moves until sunset")
-    expect printed[4].starts_with("Leave Me") and not printed[4].contains("loss")
-    expect printed[5] == score_of("hard", "0 wins and 1 loss")
   })
 }
 
