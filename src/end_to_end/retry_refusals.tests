@@ -42,29 +42,31 @@ test "a retry needs the number of a move, and the first win stands" with scenari
 
 test "a retry from after the slip that lost is refused, and names that slip" with scenarios {
   set_time_limit(120s)
-  (arguments, moves, slip) = each(
-    ("--level hard", hard_loss, 2),
-    ("--level hard --side friends", friends_hard_loss, 2),
+  (arguments, moves, slip_numbers, losing_move, late_move) = each(
+    ("--level hard", hard_loss, "2", 2, 13),
+    ("--level hard --side friends", friends_hard_loss, "2", 2, 13),
     // The first wait spends both spare moves, and it's the third that loses.
-    ("--level medium --side friends", "ae, wait{", wait".repeat(13)}", 4),
+    ("--level medium --side friends", "ae{", wait".repeat(14)}", "2 4 6 8 10 12 14", 4, 13),
+    // Undos could still win from move 7, so the refusal mustn't say that nothing could.
+    ("--level easy", pacing, "2 4 7", 4, 7),
   )
   with_game(() => {
-    stages: List<Text> = [moves, "retry {slip + 1}", "retry 13", "look", "retry {slip}"]
-    printed = printed_by("--park 6 {arguments}", stages)
-    expect printed[2]
-      == "Move {slip} lost the game, so you can't retry a later move. Try retry {slip}.\n"
-    expect printed[3] == printed[2] and printed[4] == last_scene(printed[1])
-    expect printed[5].starts_with(retry_notice) and printed[5].contains("Move {slip},")
-  })
-}
-
-test "a refused retry doesn't say that a game can't be won, when undos could win it"
-    with scenarios {
-  with_game(() => {
-    stages = [pacing, "retry 7", "review"]
-    printed = printed_by("--park 6 --level easy", stages)
+    printed = printed_by("--park 6 {arguments}", [
+      moves,
+      "retry {losing_move + 1}",
+      "retry {late_move}",
+      "look",
+      "review",
+      "retry {losing_move}",
+    ])
     expect printed[1].contains("You lose.")
-    expect printed[2] == "Move 4 lost the game, so you can't retry a later move. Try retry 4.\n"
-    expect printed[3].lines().map(line => line.first_bytes(7)) == ["Move 2:", "Move 4:", "Move 7:"]
+    expect printed[2]
+      == "Move {losing_move} lost the game, so you can't retry a later move. Try retry {losing_move}.\n"
+    expect printed[3] == printed[2] and printed[4] == last_scene(printed[1])
+
+    // The review still lists the slips that can't be retried.
+    expect printed[5].lines().map(line => copy line.cut(':').0)
+      == slip_numbers.words().map(number => "Move {number}")
+    expect printed[6].starts_with(retry_notice) and printed[6].contains("Move {losing_move},")
   })
 }
