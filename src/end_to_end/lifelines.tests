@@ -1,9 +1,9 @@
 // What hints and undos cost.
 import server/scenarios
 import ../main { with_game }
-import ../narrator
 import ./answers { left_unfinished, none_left }
 import ./script { printed_by }
+import ../narrator
 
 test "hints and undos spend lifelines, and a new game refills them" with scenarios {
   with_game(() => {

@@ -1,7 +1,8 @@
 // What `again`, `swap`, `next`, `park` and `level` start, and what they keep.
 import server/scenarios
 import ../main { with_game }
-import ./script { commands, transcript }
+import ./answers { level_list, no_score }
+import ./script { commands, printed_by, transcript }
 
 test "a new game starts just as it would from the command line" with scenarios {
   set_time_limit(120s)
@@ -55,5 +56,19 @@ test "level keeps the park and the side, and other new games keep the level" wit
   with_game(() => {
     expect transcript("--park 6 --side friends --level hard", ["ae", line, "undo", "look"])
       .ends_with(transcript(arguments, ["undo", "look"]))
+  })
+}
+
+test "two levels start no game, and park 0 follows the last at the same level" with scenarios {
+  set_time_limit(120s)
+  with_game(() => {
+    arguments = "--park 18446744073709551615 --side friends --level medium"
+    printed = printed_by(arguments, ["level easy hard", "next", "score"])
+    expect printed[1] == level_list
+    expect printed[2].starts_with("Leave Me and My Cloud, park 0.")
+    expect printed[2].contains("You're Abe and Bea.")
+      and printed[2].contains("The level is medium.")
+    expect printed[2].contains("\n17 moves until sunset, and 2 lifelines left.\nMove 1, par 15.")
+    expect printed[3] == no_score
   })
 }

@@ -1,6 +1,7 @@
 // Which games are perfect.
 import server/scenarios
 import ../main { with_game }
+import ./answers { no_slips, score_of }
 import ./games { perfect_practice_sulk }
 import ./script { commands, printed_by, transcript }
 
@@ -28,5 +29,19 @@ test "help that wasn't given, or was given in another game, leaves a game perfec
   with_game(() => {
     printed = printed_by("--park 6", ["hint, again, undo, {perfect_practice_sulk}", "hint, look"])
     expect printed[2].contains("A perfect sulk!")
+  })
+}
+
+test "friends who never slip win a perfect hug at hard" with scenarios {
+  with_game(() => {
+    stages = ["ae, ae, ae, ae, ae, bn, be, be, an, aw, aw, aw, an", "review", "score"]
+    printed = printed_by("--park 6 --side friends --level hard", stages)
+    expect printed[1].contains("""
+      HUG! The sulker walks straight into Abe's arms.
+      That took 13 moves, and par is 13. A perfect hug! He very nearly smiles.
+      You win!
+      """)
+    expect printed[2] == no_slips
+    expect printed[3] == score_of("hard", "1 win and 0 losses")
   })
 }

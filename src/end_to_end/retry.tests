@@ -2,7 +2,7 @@
 import server/scenarios
 import ../main { with_game }
 import ./answers { no_slips, retry_notice, score_of, west_slip }
-import ./games { hard_loss, perfect_sulk, recovery, small_slip }
+import ./games { blunder, hard_loss, perfect_sulk, recovery, small_slip }
 import ./script { last_scene, printed_by }
 
 test "a retry goes on from before the blunder, and the first loss stands" with scenarios {
@@ -50,5 +50,17 @@ test "a retry refills the lifelines, and can be undone and retried" with scenari
     expect printed[5] == retry_notice + last_scene(printed[0])
     expect printed[5].contains("\n11 moves until sunset, and 2 lifelines left.\nMove 1,")
     expect printed[6] == score_of("medium", "0 wins and 1 loss")
+  })
+}
+
+test "a retry that's undone to move 1 is still a retry" with scenarios {
+  with_game(() => {
+    stages = [blunder, "retry 2, undo", "e, e, e, e, s, n, s, n, s, n, w", "review", "score"]
+    printed = printed_by("--park 6 --level medium", stages)
+    expect printed[1].contains("You lose.")
+    expect last_scene(printed[2]).contains("\n11 moves until sunset, and 1 lifeline left.\nMove 1,")
+    expect printed[3].contains("Well played, on a retry.\nYou win!")
+    expect printed[4] == no_slips
+    expect printed[5] == score_of("medium", "0 wins and 1 loss")
   })
 }

@@ -1,7 +1,9 @@
 // Which game `review` and `retry` speak of, during a retry and after it.
 import server/scenarios
 import ../main { with_game }
-import ./answers { losing_mark, no_slips, of_origin, retry_notice, score_of, west_slip }
+import ./answers {
+  losing_mark, no_retry_yet, no_review_yet, no_slips, of_origin, retry_notice, score_of, west_slip,
+}
 import ./games { blunder, friends_hard_loss, pacing, perfect_sulk, recovery, small_slip }
 import ./script { last_scene, printed_by }
 
@@ -55,8 +57,8 @@ test "a finished retry is the one to review and retry, until a new game forgets 
     expect printed[3].contains("You win!") and printed[4] == "{west_slip}\n"
     expect printed[6].starts_with(retry_notice)
     expect printed[6].contains("\n1 move until sunset, and 2 lifelines left.\nMove 11,")
-    expect printed[8] == "There's no retry until the game is over.\n"
-    expect printed[9] == "There's no review until the game is over.\n"
+    expect printed[8] == no_retry_yet
+    expect printed[9] == no_review_yet
     expect printed[10] == score_of("medium", "0 wins and 1 loss")
   })
 }
@@ -83,5 +85,16 @@ test "the friends can move between retries too" with scenarios {
     expect printed[3] == "Move 2 lost the game, so you can't retry a later move. Try retry 2.\n"
     expect printed[4].contains("hug him in 12 moves, and no sooner.\n12 moves until sunset")
     expect printed[5] == score_of("hard", "0 wins and 1 loss")
+  })
+}
+
+test "a retry of a finished retry forgets the first game" with scenarios {
+  with_game(() => {
+    printed = printed_by("--park 6", [blunder, "retry 1, s, s", "retry 2, review", "retry 3"])
+    expect printed[1].contains("HUG!") and printed[2].contains("HUG!")
+    expect printed[3].ends_with(
+      "{of_origin}Move 2: south cost you 12 moves. The hint would have been east.\n"
+    )
+    expect printed[4] == "Type retry and the number of a move, from 1 to 2.\n"
   })
 }

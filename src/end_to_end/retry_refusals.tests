@@ -1,14 +1,14 @@
 // When a retry is refused, and why.
 import server/scenarios
 import ../main { with_game }
-import ./answers { retry_notice, score_of }
+import ./answers { no_retry_yet, no_review_yet, retry_notice, score_of }
 import ./games { friends_hard_loss, hard_loss, pacing, perfect_sulk, small_slip }
 import ./script { last_scene, printed_by }
 
 test "a practice game can be retried, but only once it's over" with scenarios {
   with_game(() => {
     printed = printed_by("--park 6", [small_slip, "retry 1", "look", "s", "retry 2"])
-    expect printed[2] == "There's no retry until the game is over.\n"
+    expect printed[2] == no_retry_yet
     expect printed[3] == last_scene(printed[1]) and printed[3].contains("Move 3,")
     expect printed[4].ends_with("What now? (undo, review, retry, again, swap, next, quit)\n")
     expect printed[5].starts_with(retry_notice) and not printed[5].contains("sunset")
@@ -68,5 +68,27 @@ test "a retry from after the slip that lost is refused, and names that slip" wit
     expect printed[5].lines().map(line => copy line.cut(':').0)
       == slip_numbers.words().map(number => "Move {number}")
     expect printed[6].starts_with(retry_notice) and printed[6].contains("Move {losing_move},")
+  })
+}
+
+test "a retry's number is digits alone, and another park leaves nothing to retry" with scenarios {
+  with_game(() => {
+    printed = printed_by("--park 6 --level medium", [
+      "e",
+      "retry x",
+      "w, s",
+      "retry +1, retry 1 2",
+      "RETRY  003",
+      "park 7",
+      "review, retry 1",
+      "score",
+    ])
+    expect printed[2] == no_retry_yet and printed[3].contains("You lose.")
+    expect printed[4] == "Type retry and the number of a move, from 1 to 3.\n".repeat(2)
+    expect printed[5].contains("\n9 moves until sunset, and 2 lifelines left.\nMove 3,")
+    expect not printed[6].contains("loss")
+    expect printed[6].contains("\n12 moves until sunset, and 2 lifelines left.\nMove 1, par 15.")
+    expect printed[7] == no_review_yet + no_retry_yet
+    expect printed[8] == score_of("medium", "0 wins and 1 loss")
   })
 }

@@ -1,7 +1,7 @@
 // Which games count in the score.
 import server/scenarios
 import ../main { with_game }
-import ./answers { left_unfinished, score_of }
+import ./answers { left_unfinished, level_list, score_of }
 import ./games { blunder, friends_hard_loss, medium_win }
 import ./script { printed_by }
 
@@ -20,8 +20,7 @@ test "leaving a game is a loss at its own level, but only once it has begun" wit
     printed = printed_by("--park 6 --level easy", stages)
     expect printed[0].contains("\n9 moves until sunset, and 5 lifelines left.")
     expect printed[1].starts_with("Leave Me") and printed[1].contains("17 moves until sunset")
-    expect printed[3]
-      == "To change the level, type level and one of: practice, easy, medium, hard.\n"
+    expect printed[3] == level_list
     expect printed[2].ends_with(printed[4])
     expect printed[5].starts_with("{left_unfinished} easy.\nLeave Me")
     expect printed[5].contains("You're Abe and Bea.")
@@ -38,5 +37,17 @@ test "leaving a retry halfway is no loss" with scenarios {
     expect printed[2].contains("hug him in 12 moves, and no sooner.\n12 moves until sunset")
     expect printed[4].starts_with("Leave Me") and not printed[4].contains("loss")
     expect printed[5] == score_of("hard", "0 wins and 1 loss")
+  })
+}
+
+test "leaving after a lifeline is a loss, though no move stands" with scenarios {
+  with_game(() => {
+    printed = printed_by("--park 6 --level easy", ["hint", "e, undo", "hint", "hint", "level easy"])
+    expect printed[1].ends_with("and 4 lifelines left.\n")
+    expect printed[2].contains("and 3 lifelines left.\nMove 1,")
+    expect printed[3] == "Hint: go east. (e)\n9 moves until sunset, and 2 lifelines left.\n"
+    expect printed[4] == printed[3]
+    expect printed[5].starts_with("{left_unfinished} easy.\n")
+    expect printed[5].contains("and 5 lifelines left.")
   })
 }

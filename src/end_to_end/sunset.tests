@@ -1,14 +1,14 @@
 // When the sun sets at each level, and who wins.
 import server/scenarios
-import ../command
-import ../game { Game }
-import ../puzzle { Puzzle }
 import ../main { with_game }
 import ./answers { is_final, left_unfinished, no_score, no_slips, none_left }
 import ./games {
   blunder, late_chase, medium_win, needless_wait, perfect_sulk, recovery, small_slip,
 }
 import ./script { printed_by }
+import ../command
+import ../game { Game }
+import ../puzzle { Puzzle }
 
 test "a sulker who never slips wins at hard" with scenarios {
   with_game(() => {

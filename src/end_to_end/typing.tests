@@ -1,8 +1,8 @@
 // What a line means, and what a mistyped one costs.
 import server/scenarios
 import ../main { with_game }
-import ../narrator
 import ./script { commands, last_scene, transcript }
+import ../narrator
 
 test "mistyped and forbidden moves cost nothing" with scenarios {
   with_game(() => {
