@@ -1,8 +1,15 @@
 // What a line means, and what a mistyped one costs.
 import server/scenarios
 import ../main { with_game }
+import ./answers { no_score }
 import ./script { commands, last_scene, transcript }
+import ../command
+import ../game { Game }
+import ../graph
 import ../narrator
+import ../puzzle { Puzzle }
+import ../rules { Side }
+import ../session { Session }
 
 test "mistyped and forbidden moves cost nothing" with scenarios {
   with_game(() => {
@@ -43,5 +50,55 @@ test "u is refused like d, l and r, and the game can still be perfect" with scen
 test "help explains the game, and nothing is read after quit" with scenarios {
   with_game(() => {
     expect transcript("--park 3", ["help", "quit", "look"]).ends_with("{narrator.help}\n")
+  })
+}
+
+// Returns the lines that have to leave the game as it is, each with its answer.
+fn harmless_lines(game: Game) -> List<(Text, Text)> {
+  advice = game.hint().map(move => narrator.hint(game, move)) else "The hug has been delivered."
+  var lines: List<(Text, Text)> = [
+    ("look", narrator.scene(game)),
+    ("", narrator.scene(game)),
+    ("hint", advice),
+    ("help", narrator.help),
+    ("score", no_score.trim_end()),
+    ("review", narrator.review(game)),
+    ("dance", narrator.not_understood),
+    ("park -1", narrator.not_understood),
+    ("level silly", narrator.levels()),
+    (
+      "retry 0",
+      narrator.retry_refusal(if game.is_over() { :no_such_move(game.par()) } else { :not_over }),
+    ),
+  ]
+  for side in Side.all {
+    for move in graph.moves_of(side) {
+      :refused(reason) = game.position().attempt(game.park(), move) else continue
+      lines.push((command.spelling(move), narrator.refusal(reason)))
+    }
+  }
+
+  lines
+}
+
+test "looking, asking and mistyping change nothing, from the start to the hug" with scenarios {
+  set_time_limit(120s)
+  side = each(Side.all)
+  var session = Session(Puzzle(6), side), lines = List<Text>()
+  var expected = "{narrator.opening(session.game)}\n"
+  loop {
+    for (line, answer) in harmless_lines(session.game) {
+      lines.extend([line, "look"])
+      expected.add("{answer}\n{narrator.scene(session.game)}\n")
+    }
+
+    move = session.game.hint() else break
+    _ = session.hint()  // One of those lines was a hint.
+    lines.push(command.spelling(move))
+    expected.add("{session.play(move)}\n")
+  }
+
+  with_game(() => {
+    expect transcript("--park 6 --side {side.name}", lines) == expected
   })
 }
