@@ -56,7 +56,6 @@ pub const help = """
   """
 
 pub const not_understood = "I didn't follow that. Type help for the commands."
-pub const origin_heading = "In the game that you're retrying:"
 pub const nothing_to_undo = "There's no move to take back."
 
 pub table refusal(reason: Refusal) -> Str {
@@ -90,6 +89,11 @@ pub fn opening(game: Game) -> Text {
     {levels()}
     {scene(game)}
     """
+}
+
+// Opens a new game, after saying that the one before it was lost by leaving it.
+pub fn opening_after_forfeit(game: Game, lost_at: Level) -> Text {
+  "You left that game unfinished, so it counts as a loss at {lost_at.name}.\n{opening(game)}"
 }
 
 pub fn retry_opening(game: Game) -> Text { "This is a retry, and it isn't scored.\n{scene(game)}" }
@@ -138,6 +142,10 @@ pub fn review(game: Game) -> Text {
   slips.map(slip => describe_slip(slip)).join("\n")
 }
 
+pub fn review_during_retry(finished: Game) -> Text {
+  "In the game that you're retrying:\n{review(finished)}"
+}
+
 fn describe_slip(slip: Slip) -> Text {
   what = "Move {slip.number}: {name_of(slip.played)} cost you {moves(slip.cost)}."
   mark = if slip.lost_the_game { " This slip lost the game." } else { "" }
@@ -163,10 +171,6 @@ pub fn scoreboard(score: Score, current: Game) -> Text {
   }
 
   lines.join("\n")
-}
-
-pub fn forfeit(level: Level) -> Text {
-  "You left that game unfinished, so it counts as a loss at {level.name}."
 }
 
 fn describe(move: Move, after: Position) -> Text {

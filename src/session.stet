@@ -57,20 +57,20 @@ pub fn Session.begin(edit self, take puzzle: Puzzle, side: Side, level: Level) -
 
   claim not @game.is_retry and @game.moves_made() == 0
 
-  notice: Text = if is_loss_to_leave(@game) { "{narrator.forfeit(@game.level)}\n" } else { "" }
+  forfeited: Level? = if is_loss_to_leave(@game) { @game.level } else { none }
   @score.leave(@game)
   @game = Game(puzzle, side, level)
   @origin = none
-  notice + narrator.opening(@game)
+  if forfeited is some(at) {
+    narrator.opening_after_forfeit(@game, at)
+  } else {
+    narrator.opening(@game)
+  }
 }
 
 pub fn Session.review(self) -> Text {
-  review = narrator.review(@subject())
-  if @game.is_retry and not @game.is_over() {
-    "{narrator.origin_heading}\n{review}"
-  } else {
-    review
-  }
+  finished = @game_being_retried() else return narrator.review(@game)
+  narrator.review_during_retry(finished)
 }
 
 pub fn Session.retry(edit self, wanted: Int?) -> Text {
@@ -96,6 +96,9 @@ pub fn Session.retry(edit self, wanted: Int?) -> Text {
   retried = Game.retry_of(@subject(), number)
   left = replace(edit @game, retried)
   @score.leave(left)
+
+  // The new retry came from the game that was left only if that one was over. Otherwise that was an
+  // unfinished retry, and the new one shares its origin, so that a mistyped number loses nothing.
   if left.is_over() { @origin = left }
   narrator.retry_opening(@game)
 }
@@ -108,7 +111,12 @@ fn Session.subject(self) -> read Game {
     identical(result, @game)
   }
 
-  if @origin is some(finished) and not @game.is_over() { finished } else { @game }
+  @game_being_retried() else @game
+}
+
+// Returns the game behind an unfinished retry, or none at any other time.
+fn Session.game_being_retried(self) -> read Game? {
+  if @game.is_over() { none } else { @origin }
 }
 
 // The game behind a retry is left alone, and so is the record of earlier games.
