@@ -157,8 +157,9 @@ pub fn Game.has_slipped(self) -> Bool { @moves_made() + @moves_left() != @par() 
 
 pub fn Game.is_perfect(self) -> Bool { not @has_slipped() and not @was_helped and not @is_retry }
 
-// Returns what a hint would say, or none once the game is over. The player has to `ask_for_hint`.
-pub fn Game.hint(self) -> Move? {
+// Returns the move that a hint would name, or none once the game is over. It spends no lifeline, so
+// the player only sees it through `ask_for_hint`.
+pub fn Game.best_move(self) -> Move? {
   claim (result is none) == @is_over()
 
   if @is_over() { none } else { @puzzle.solution.best_move(@position()) }
@@ -168,12 +169,12 @@ pub fn Game.hint(self) -> Move? {
 pub fn Game.ask_for_hint(edit self) -> Move {
   claim fails == ((old self).is_over() or (old @lifelines == 0 and not old @has_hint))
   claim if fails or old @has_hint { identical(self, old self) }
-  claim if succeeds { result == (old self).hint() and @has_hint }
+  claim if succeeds { result == (old self).best_move() and @has_hint }
   claim if succeeds and not old @has_hint { has_paid(old self, self) }
   claim identical(@puzzle, old @puzzle) and @side == old @side and @history == old @history
 
   if @winner() is not none { fail Refusal.result_is_final }
-  move = @hint() else fail Refusal.already_hugged
+  move = @best_move() else fail Refusal.already_hugged
   if not @has_hint { @spend_lifeline() }
   @has_hint = true
   move
@@ -222,7 +223,9 @@ pub fn Game.play(edit self, move: Move) -> Move? {
   // The computer never gives up a move, and nor does a player who follows the hint.
   claim if succeeds and @side == :sulker { @moves_left() <= (old self).moves_left() - 1 }
   claim if succeeds and @side == :friends { @moves_left() >= (old self).moves_left() - 1 }
-  claim if move == (old self).hint() { succeeds and @moves_left() == (old self).moves_left() - 1 }
+  claim if move == (old self).best_move() {
+    succeeds and @moves_left() == (old self).moves_left() - 1
+  }
 
   if @winner() is not none { fail Refusal.result_is_final }
   solution = @puzzle.solution
@@ -299,7 +302,7 @@ pub fn can_be_won(take puzzle: Puzzle, side: Side, level: Level) -> Bool {
   claim succeeds and result
 
   var game = Game(puzzle, side, level)
-  while game.hint() is some(best) {
+  while game.best_move() is some(best) {
     invariant game.side == side and game.level == level and game.is_perfect()
     decreases game.moves_left()
 

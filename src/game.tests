@@ -4,7 +4,7 @@ import ./graph
 test "following the hints takes exactly par" {
   set_time_limit(120s)
   var game = Game(Puzzle(3), each(Side.all))
-  while game.hint() is some(move) {
+  while game.best_move() is some(move) {
     expect game.moves_made() + game.moves_left() == game.par()
     _ = game.play(move)
   }
@@ -42,7 +42,7 @@ test "the computer keeps its word against a player who wanders" {
 
 test "undo retraces a whole game, even from the hug" {
   var game = Game(Puzzle(3), each(Side.all)), seen = List<Position>()
-  while game.hint() is some(move) {
+  while game.best_move() is some(move) {
     seen.push(game.position())
     _ = game.play(move)
   }

@@ -32,6 +32,6 @@ pub fn heading_east(abe: Square, bea: Square) -> Position {
 pub fn wandering_move(game: Game, edit rng: random.Rng) -> Move {
   allowed = graph.moves_of(game.side)
     .filter(move => game.position().attempt(game.park(), move) is :allowed(_))
-  move = if rng.below(4) == 0 { rng.choice(allowed) } else { game.hint() }
+  move = if rng.below(4) == 0 { rng.choice(allowed) } else { game.best_move() }
   move else panic("the game isn't over")
 }

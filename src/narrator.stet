@@ -102,8 +102,8 @@ pub fn retry_refusal(reason: RetryRefusal) -> Text {
   match reason {
     :not_over => "There's no retry until the game is over."
     :no_such_move(last) => "Type retry and the number of a move, from 1 to {last}."
-    :already_lost(slip) =>
-      "Move {slip} lost the game, so you can't retry a later move. Try retry {slip}."
+    :already_lost(number) =>
+      "Move {number} lost the game, so you can't retry a later move. Try retry {number}."
   }
 }
 
@@ -117,10 +117,10 @@ pub fn scene(game: Game) -> Text {
   "\n{picture.draw(game.park(), game.position())}\n{caption}"
 }
 
-// Tells of the move that was just played. `slip` is how many moves worse it was than the best.
-pub fn after_move(game: Game, reply: Move?, slip: Int) -> Text {
+// Tells of the move that was just played. `cost` is how many moves worse it was than the best.
+pub fn after_move(game: Game, reply: Move?, cost: Int) -> Text {
   var story = ""
-  if slip > 0 { story.add("That cost you {moves(slip)}.\n") }
+  if cost > 0 { story.add("That cost you {moves(cost)}.\n") }
   if reply is some(move) { story.add("{describe(move, game.position())}\n") }
   story + scene(game)
 }

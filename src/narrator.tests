@@ -30,7 +30,7 @@ test "a hint's words and its letters both name the best move" {
       while game.undo() {}
     }
 
-    best = game.hint() else panic("the game isn't over")
+    best = game.best_move() else panic("the game isn't over")
     line = hint(game, best)
     (words, some(letters)) = line.cut_text(". (") else panic("a hint ends with what to type")
     expect move_advised(words.trim_prefix("Hint: ")) == best

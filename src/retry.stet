@@ -1,7 +1,7 @@
 // Starts a new game from a move of a finished one.
 part of game
 
-pub type RetryRefusal = not_over | no_such_move(last: Int) | already_lost(slip: Int)
+pub type RetryRefusal = not_over | no_such_move(last: Int) | already_lost(losing_move: Int)
 
 // The game is over, it had that move, and the slips before that move hadn't yet lost it.
 pub spec fn may_retry(game: Game, number: Int) -> Bool {
@@ -19,12 +19,12 @@ pub fn Game.check_retry(self, wanted: Int?) -> Int {
     last == @moves_made() and not (wanted is some(number) and 1 <= number <= last)
   }
 
-  claim if fails :already_lost(slip) {
+  claim if fails :already_lost(losing_move) {
     wanted is some(number)
-      and slip < number <= @moves_made()
-      and may_retry(self, slip)
-      and is_overspent(self, slip)
-      and every later in slip + 1..=@moves_made() { not may_retry(self, later) }
+      and losing_move < number <= @moves_made()
+      and may_retry(self, losing_move)
+      and is_overspent(self, losing_move)
+      and every later in losing_move + 1..=@moves_made() { not may_retry(self, later) }
   }
 
   if not @is_over() { fail RetryRefusal.not_over }
@@ -32,7 +32,10 @@ pub fn Game.check_retry(self, wanted: Int?) -> Int {
   if number < 1 or number > @moves_made() { fail RetryRefusal.no_such_move(@moves_made()) }
 
   // Every game with a sunset has to be winnable without a lifeline, and a retry is a new game.
-  if @losing_move() is some(slip) and number > slip { fail RetryRefusal.already_lost(slip) }
+  if @losing_move() is some(losing_move) and number > losing_move {
+    fail RetryRefusal.already_lost(losing_move)
+  }
+
   number
 }
 
@@ -40,7 +43,7 @@ pub fn Game.check_retry(self, wanted: Int?) -> Int {
 fn Game.losing_move(self) -> Int? {
   proved require @is_over()
   claim every moves in 0..=@moves_made() {
-    is_overspent(self, moves) == (result is some(slip) and slip <= moves)
+    is_overspent(self, moves) == (result is some(losing_move) and losing_move <= moves)
   }
 
   proof if @level != :practice { slips_decide_the_winner(self) }
@@ -100,7 +103,7 @@ pub fn retry_can_be_won(finished: Game, number: Int) -> Bool {
   proof costs_add_up(finished, number - 1)
   var game = Game.retry_of(finished, number)
   spec start = game
-  while game.hint() is some(best) {
+  while game.best_move() is some(best) {
     invariant game.side == start.side and game.level == start.level and game.par() == start.par()
     invariant game.lifelines == start.lifelines
     invariant game.moves_made() + game.moves_left() == start.moves_made() + start.moves_left()

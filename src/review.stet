@@ -3,6 +3,7 @@ part of game
 
 import ./graph
 
+// A move of the player's that was worse than the best one, by `cost` moves.
 pub data Slip { number: Int, played: Move, cost: Int, hint: Move, lost_the_game: Bool }
 
 // Lists the slips in order. Returns none until the game is over, so that it's no source of hints.

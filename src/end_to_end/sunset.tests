@@ -71,7 +71,7 @@ test "a slip that the friends can afford at medium loses at hard" with scenarios
 
 test "practice has no sunset, lifelines or score" with scenarios {
   var game = Game(Puzzle(6), :friends), hinted = "swap"
-  while game.hint() is some(move) {
+  while game.best_move() is some(move) {
     hinted.add(", hint, {command.spelling(move)}")
     _ = game.play(move)
   }

@@ -55,7 +55,8 @@ test "help explains the game, and nothing is read after quit" with scenarios {
 
 // Returns the lines that have to leave the game as it is, each with its answer.
 fn harmless_lines(game: Game) -> List<(Text, Text)> {
-  advice = game.hint().map(move => narrator.hint(game, move)) else "The hug has been delivered."
+  advice =
+    game.best_move().map(move => narrator.hint(game, move)) else "The hug has been delivered."
   var lines: List<(Text, Text)> = [
     ("look", narrator.scene(game)),
     ("", narrator.scene(game)),
@@ -92,7 +93,7 @@ test "looking, asking and mistyping change nothing, from the start to the hug" w
       expected.add("{answer}\n{narrator.scene(session.game)}\n")
     }
 
-    move = session.game.hint() else break
+    move = session.game.best_move() else break
     _ = session.hint()  // One of those lines was a hint.
     lines.push(command.spelling(move))
     expected.add("{session.play(move)}\n")
