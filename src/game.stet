@@ -79,6 +79,27 @@ pub fn Game.position(self) -> Position { @history[@history.size - 1] }
 pub fn Game.is_over(self) -> Bool { @position().is_hug() or @daylight() == 0 }
 pub fn Game.moves_made(self) -> Int { @history.size / 2 }
 
+// Returns the history's index for the position that a move was made in. Moves are numbered from 1,
+// as the player sees them. Claims work this out for themselves, so that they check it.
+fn Game.index_before(self, number: Int) -> Int {
+  proved require 1 <= number <= @moves_made()
+
+  2 * (number - 1)
+}
+
+fn Game.position_before(self, number: Int) -> Position {
+  proved require 1 <= number <= @moves_made()
+
+  @history[@index_before(number)]
+}
+
+// Returns the position after a move, including the computer's reply if there was one.
+fn Game.position_after(self, number: Int) -> Position {
+  proved require 1 <= number <= @moves_made()
+
+  if number == @moves_made() { @position() } else { @position_before(number + 1) }
+}
+
 // Counts the moves to the hug if both sides play their best from here.
 pub fn Game.moves_left(self) -> Int {
   claim result >= 0 and (result == 0) == @position().is_hug()
@@ -291,7 +312,7 @@ pub fn Game.undo(edit self) -> Bool {
   if @moves_made() == 0 { return false }
   @spend_lifeline()
   @has_hint = false
-  @history.truncate(2 * @moves_made() - 1)
+  @history.truncate(@index_before(@moves_made()) + 1)
   true
 }
 

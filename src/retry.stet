@@ -77,17 +77,19 @@ pub fn Game.retry_of(finished: Game, number: Int) -> Game {
 
   claim not result.was_helped and not result.has_hint
 
+  index = finished.index_before(number)
+
   // A move was made from there, so it's no hug. Without this step, the proof takes a long search.
   proof rules.every_turn_is_fair(
     finished.park(),
-    finished.history[2 * number - 2],
-    finished.history[2 * number - 1],
+    finished.history[index],
+    finished.history[index + 1],
   )
   Game {
     puzzle: finished.puzzle,
     side: finished.side,
     level: finished.level,
-    history: copy finished.history[..2 * number - 1],
+    history: copy finished.history[..index + 1],
     lifelines: finished.level.lifelines,
     is_retry: true,
   }

@@ -25,7 +25,7 @@ pub fn Game.review(self) -> List<Slip>? {
       number,
       played: @move_played(number),
       cost,
-      hint: @puzzle.solution.best_move(@position_after(earlier)),
+      hint: @puzzle.solution.best_move(@position_before(number)),
       lost_the_game: @level.spare_moves is some(spare) and total <= spare < total + cost,
     })
 
@@ -95,20 +95,15 @@ pub proof fn perfect_means_no_slip_and_no_help(game: Game) {
 pub fn Game.cost_of(self, number: Int) -> Int {
   proved require 1 <= number <= @moves_made()
 
-  at_best = @moves_from(@position_after(number - 1)) - 1
+  at_best = @moves_from(@position_before(number)) - 1
   (@moves_from(@position_after(number)) - at_best).abs()
 }
 
 fn Game.move_played(self, number: Int) -> Move {
   proved require 1 <= number <= @moves_made()
 
-  (before, moved) = (@history[2 * number - 2], @history[2 * number - 1])
+  index = @index_before(number)
+  (before, moved) = (@history[index], @history[index + 1])
   graph.moves_of(@side).first_where(move => before.attempt(@park(), move) == :allowed(moved))
     else panic("every turn came from a move")
-}
-
-fn Game.position_after(self, moves: Int) -> Position {
-  proved require 0 <= moves <= @moves_made()
-
-  if moves == @moves_made() { @position() } else { @history[2 * moves] }
 }

@@ -5,13 +5,14 @@ proof fn costs_add_up(game: Game, moves: Int) {
   require 0 <= moves <= game.moves_made()
   decreases moves
 
-  spec finish = moves + game.moves_from(game.position_after(moves))
+  spec now = min(2 * moves, game.history.size - 1)
+  spec finish = moves + game.moves_from(game.history[now])
   claim total_cost(game, moves)
     == if game.side == :sulker { game.par() - finish } else { finish - game.par() }
 
   if moves > 0 {
     costs_add_up(game, moves - 1)
-    computer_loses_no_turn(game, 2 * moves - 2, min(2 * moves, game.history.size - 1))
+    computer_loses_no_turn(game, 2 * moves - 2, now)
   }
 }
 
