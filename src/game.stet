@@ -8,6 +8,9 @@ import ./puzzle { Puzzle }
 import ./rules { Move, Position, Refusal, Side, leads_to }
 import ./solver { Solution, hug_within }
 
+// Why a move, a hint or an undo was refused: by a rule of the chase, or by one that a level adds.
+pub type PlayRefusal = chase(Refusal) | result_is_final | no_lifelines
+
 // The history has the start, and then the position after each turn.
 pub type Game {
   pub readonly puzzle: Puzzle,
@@ -186,7 +189,8 @@ pub fn Game.best_move(self) -> Move? {
   if @is_over() { none } else { @puzzle.solution.best_move(@position()) }
 }
 
-// Gives the player a hint for a lifeline, or repeats one for nothing. It may fail with a Refusal.
+// Gives the player a hint for a lifeline, or repeats one for nothing. It may fail with a
+// PlayRefusal.
 pub fn Game.ask_for_hint(edit self) -> Move {
   claim fails == ((old self).is_over() or (old @lifelines == 0 and not old @has_hint))
   claim if fails or old @has_hint { identical(self, old self) }
@@ -194,8 +198,8 @@ pub fn Game.ask_for_hint(edit self) -> Move {
   claim if succeeds and not old @has_hint { has_paid(old self, self) }
   claim identical(@puzzle, old @puzzle) and @side == old @side and @history == old @history
 
-  if @winner() is not none { fail Refusal.result_is_final }
-  move = @best_move() else fail Refusal.already_hugged
+  if @winner() is not none { fail PlayRefusal.result_is_final }
+  move = @best_move() else fail PlayRefusal.chase(:already_hugged)
   if not @has_hint { @spend_lifeline() }
   @has_hint = true
   move
@@ -203,7 +207,7 @@ pub fn Game.ask_for_hint(edit self) -> Move {
 
 fn Game.spend_lifeline(edit self) {
   if @lifelines is some(left) {
-    if left == 0 { fail Refusal.no_lifelines }
+    if left == 0 { fail PlayRefusal.no_lifelines }
     @lifelines = left - 1
   }
 
@@ -216,7 +220,7 @@ spec fn has_paid(before: Game, after: Game) -> Bool {
 }
 
 // Makes the player's move and returns the computer's reply, or none if the move ended in a hug. It
-// fails with a Refusal if the game is over or the rules forbid the move.
+// fails with a PlayRefusal if the game is over or the rules forbid the move.
 pub fn Game.play(edit self, move: Move) -> Move? {
   // Only a forbidden move is refused, and it costs nothing. Any other is made as it was given.
   claim fails
@@ -248,12 +252,12 @@ pub fn Game.play(edit self, move: Move) -> Move? {
     succeeds and @moves_left() == (old self).moves_left() - 1
   }
 
-  if @winner() is not none { fail Refusal.result_is_final }
+  if @winner() is not none { fail PlayRefusal.result_is_final }
   solution = @puzzle.solution
   before = @position()
   moved = match before.attempt(solution.park, move) {
     :allowed(next) => next
-    :refused(reason) => fail reason
+    :refused(reason) => fail PlayRefusal.chase(reason)
   }
 
   proof rules.every_turn_is_fair(solution.park, before, moved)
@@ -290,7 +294,7 @@ pub fn Game.play(edit self, move: Move) -> Move? {
 }
 
 // Takes back the last move for a lifeline, or returns false if none has been made. It may fail with
-// a Refusal.
+// a PlayRefusal.
 pub fn Game.undo(edit self) -> Bool {
   claim fails
     == ((old self).winner() is not none or (old @lifelines == 0 and (old self).moves_made() > 0))
@@ -308,7 +312,7 @@ pub fn Game.undo(edit self) -> Bool {
 
   claim identical(@puzzle, old @puzzle) and @side == old @side and @par() == (old self).par()
 
-  if @winner() is not none { fail Refusal.result_is_final }
+  if @winner() is not none { fail PlayRefusal.result_is_final }
   if @moves_made() == 0 { return false }
   @spend_lifeline()
   @has_hint = false

@@ -10,12 +10,12 @@ test "following the hints takes exactly par" {
   }
 
   expect game.is_over() and game.moves_made() == game.par()
-  expect game.play(:wait) fails :already_hugged
+  expect game.play(:wait) fails :chase(:already_hugged)
 }
 
 test "a forbidden move changes nothing" {
   var game = Game(Puzzle(3), :sulker)
-  expect game.play(:wait) fails :sulker_must_step
+  expect game.play(:wait) fails :chase(:sulker_must_step)
   expect game.history == [game.puzzle.start]
 }
 

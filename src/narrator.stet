@@ -1,6 +1,6 @@
 // Everything that the game says.
 import ./command
-import ./game { Game, RetryRefusal, Slip }
+import ./game { Game, PlayRefusal, RetryRefusal, Slip }
 import ./level { Level }
 import ./picture
 import ./rules { Move, Position, Refusal }
@@ -58,7 +58,7 @@ pub const help = """
 pub const not_understood = "I didn't follow that. Type help for the commands."
 pub const nothing_to_undo = "There's no move to take back."
 
-pub table refusal(reason: Refusal) -> Str {
+pub table chase_refusal(reason: Refusal) -> Str {
   :already_hugged   => "The hug has been delivered."
   :wrong_side       => "That's the other side's move. The sulker types n, and a friend a n or b n."
   :sulker_must_step => "You're too cross to stand still."
@@ -66,8 +66,23 @@ pub table refusal(reason: Refusal) -> Str {
   :tree             => "A tree is in the way."
   :cloud            => "The friends won't walk under the cloud."
   :other_friend     => "The other friend is standing there."
-  :result_is_final  => "The game is over, and the result is final."
-  :no_lifelines     => "You have no lifelines left."
+}
+
+pub fn play_refusal(reason: PlayRefusal) -> Str {
+  match reason {
+    :chase(broken_rule) => chase_refusal(broken_rule)
+    :result_is_final => "The game is over, and the result is final."
+    :no_lifelines => "You have no lifelines left."
+  }
+}
+
+pub fn retry_refusal(reason: RetryRefusal) -> Text {
+  match reason {
+    :not_over => "There's no retry until the game is over."
+    :no_such_move(last) => "Type retry and the number of a move, from 1 to {last}."
+    :already_lost(number) =>
+      "Move {number} lost the game, so you can't retry a later move. Try retry {number}."
+  }
 }
 
 pub fn opening(game: Game) -> Text {
@@ -97,15 +112,6 @@ pub fn opening_after_forfeit(game: Game, lost_at: Level) -> Text {
 }
 
 pub fn retry_opening(game: Game) -> Text { "This is a retry, and it isn't scored.\n{scene(game)}" }
-
-pub fn retry_refusal(reason: RetryRefusal) -> Text {
-  match reason {
-    :not_over => "There's no retry until the game is over."
-    :no_such_move(last) => "Type retry and the number of a move, from 1 to {last}."
-    :already_lost(number) =>
-      "Move {number} lost the game, so you can't retry a later move. Try retry {number}."
-  }
-}
 
 pub fn levels() -> Text {
   "To change the level, type level and one of: {Level.all.map(level => level.name).join(", ")}."

@@ -32,9 +32,6 @@ pub type Refusal =
   | tree
   | cloud
   | other_friend
-  // The rest come from a game's level, and not from its position.
-  | result_is_final
-  | no_lifelines
 
 pub type Outcome = allowed(Position) | refused(Refusal)
 

@@ -24,21 +24,21 @@ pub fn Session.new(take puzzle: Puzzle, side: Side, level: Level = :practice) ->
 pub fn Session.play(edit self, move: Move) -> Text {
   claim changes_only_the_game(old self, self)
 
-  reply = @game.play(move) catch reason { return narrator.refusal(reason) }
+  reply = @game.play(move) catch reason { return narrator.play_refusal(reason) }
   narrator.after_move(@game, reply, @game.cost_of(@game.moves_made()))
 }
 
 pub fn Session.hint(edit self) -> Text {
   claim changes_only_the_game(old self, self)
 
-  move = @game.ask_for_hint() catch reason { return narrator.refusal(reason) }
+  move = @game.ask_for_hint() catch reason { return narrator.play_refusal(reason) }
   narrator.hint(@game, move)
 }
 
 pub fn Session.undo(edit self) -> Text {
   claim changes_only_the_game(old self, self)
 
-  was_undone = @game.undo() catch reason { return narrator.refusal(reason) }
+  was_undone = @game.undo() catch reason { return narrator.play_refusal(reason) }
   if was_undone { narrator.scene(@game) } else { narrator.nothing_to_undo }
 }
 

@@ -75,7 +75,7 @@ fn harmless_lines(game: Game) -> List<(Text, Text)> {
   for side in Side.all {
     for move in graph.moves_of(side) {
       :refused(reason) = game.position().attempt(game.park(), move) else continue
-      lines.push((command.spelling(move), narrator.refusal(reason)))
+      lines.push((command.spelling(move), narrator.chase_refusal(reason)))
     }
   }
 
