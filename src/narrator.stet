@@ -127,7 +127,7 @@ pub fn scene(game: Game) -> Text {
 pub fn after_move(game: Game, reply: Move?, cost: Int) -> Text {
   var story = ""
   if cost > 0 { story.add("That cost you {moves(cost)}.\n") }
-  if reply is some(move) { story.add("{describe(move, game.position())}\n") }
+  if reply is some(move) { story.add("{reply_sentence(move, game.position())}\n") }
   story + scene(game)
 }
 
@@ -145,20 +145,20 @@ pub fn hint(game: Game, move: Move) -> Text {
 pub fn review(game: Game) -> Text {
   slips = game.review() else return "There's no review until the game is over."
   if slips.is_empty() { return "There are no slips to review." }
-  slips.map(slip => describe_slip(slip)).join("\n")
+  slips.map(slip => review_line(slip)).join("\n")
 }
 
 pub fn review_during_retry(finished: Game) -> Text {
   "In the game that you're retrying:\n{review(finished)}"
 }
 
-fn describe_slip(slip: Slip) -> Text {
-  what = "Move {slip.number}: {name_of(slip.played)} cost you {moves(slip.cost)}."
+fn review_line(slip: Slip) -> Text {
+  what = "Move {slip.number}: {move_name(slip.played)} cost you {moves(slip.cost)}."
   mark = if slip.lost_the_game { " This slip lost the game." } else { "" }
-  "{what} The hint would have been {name_of(slip.hint)}.{mark}"
+  "{what} The hint would have been {move_name(slip.hint)}.{mark}"
 }
 
-fn name_of(move: Move) -> Text {
+fn move_name(move: Move) -> Text {
   match move {
     :wait => "wait"
     :step(:sulker, way) => way.name
@@ -179,7 +179,8 @@ pub fn scoreboard(score: Score, current: Game) -> Text {
   lines.join("\n")
 }
 
-fn describe(move: Move, after: Position) -> Text {
+// Tells of the computer's turn, which led to the position `after`.
+fn reply_sentence(move: Move, after: Position) -> Text {
   match move {
     :wait => "Abe and Bea wait, beaming."
     :step(:sulker, way) if after.sulker == after.cloud =>
@@ -216,16 +217,16 @@ fn allowance(game: Game) -> Text {
 }
 
 fn ending(game: Game) -> Text {
-  tally = "That took {moves(game.moves_made())}, and par is {game.par()}. {verdict(game)}"
-  winner = game.winner()
-    else return "{finale(game.position())}\n{tally}\nWhat now? (undo, review, retry, again, swap, next, quit)"
+  var story = "{finale(game.position())}\n"
+  story.add("That took {moves(game.moves_made())}, and par is {game.par()}. {verdict(game)}\n")
+  if game.winner() is some(winner) {
+    story.add(if winner == game.side { "You win!\n" } else { "You lose.\n" })
+  }
 
-  """
-    {finale(game.position())}
-    {tally}
-    {if winner == game.side { "You win!" } else { "You lose." }}
-    What now? (review, retry, score, again, swap, next, quit)
-    """
+  // Only practice lets an ending be undone, and only the other levels have a score.
+  choices = if game.level == :practice { "undo, review, retry" } else { "review, retry, score" }
+  story.add("What now? ({choices}, again, swap, next, quit)")
+  story
 }
 
 fn finale(last: Position) -> Text {
