@@ -1,5 +1,8 @@
 // One chase, between the player and the computer. The player goes first, and a move is the player's
 // turn together with the computer's reply.
+//
+// A rule about every Game is claimed below the type, and one about a single call at the top of its
+// function. Rules about whole games, such as that each can be won, are in proofs/game.stet.
 part retry, review, proofs/game
 
 import ./level { Level, lifelines_at, spare_moves_at }
@@ -41,23 +44,6 @@ pub type Game {
   claim every method {
     @level == old @level and @is_retry == old @is_retry and (@was_helped or not old @was_helped)
   }
-
-spec fn last_move(level: Level, side: Side, par: Int) -> Int {
-  if side == :sulker { par - 1 - spare_moves_at(level) } else { par + spare_moves_at(level) }
-}
-
-// The sides took turns by the rules, and the computer made a best move on each of its turns.
-spec fn is_played_out(solution: Solution, side: Side, history: [Position]) -> Bool {
-  history.size > 0
-    and every i, position in history {
-      position.fits(solution.park) and (position.turn == side) == (i % 2 == 0)
-    }
-    and every i in 1..history.size {
-      leads_to(solution.park, history[i - 1], history[i])
-        and (i % 2 == 1
-          or solution.turns_left(history[i]) == solution.turns_left(history[i - 1]) - 1)
-    }
-}
 
 pub fn Game.new(take puzzle: Puzzle, side: Side, level: Level = :practice) -> Game {
   claim identical(result.puzzle, old puzzle) and result.side == side and result.level == level
@@ -214,11 +200,6 @@ fn Game.spend_lifeline(edit self) {
   @was_helped = true
 }
 
-spec fn has_paid(before: Game, after: Game) -> Bool {
-  after.was_helped
-    and if before.lifelines is some(had) { after.lifelines is some(left) and left + 1 == had }
-}
-
 // Makes the player's move and returns the computer's reply, or none if the move ended in a hug. It
 // fails with a PlayRefusal if the game is over or the rules forbid the move.
 pub fn Game.play(edit self, move: Move) -> Move? {
@@ -320,85 +301,26 @@ pub fn Game.undo(edit self) -> Bool {
   true
 }
 
-// Every game with a sunset can be won without a lifeline. This is only here for its claims.
-pub fn can_be_won(take puzzle: Puzzle, side: Side, level: Level) -> Bool {
-  proved require level != :practice
-  claim terminates
-  claim succeeds and result
+// The terms that the claims use. They're kept apart from the code above, which they check.
 
-  var game = Game(puzzle, side, level)
-  while game.best_move() is some(best) {
-    invariant game.side == side and game.level == level and game.is_perfect()
-    decreases game.moves_left()
-
-    _ = game.play(best)
-  }
-
-  game.winner() == side and game.lifelines == level.lifelines
+spec fn last_move(level: Level, side: Side, par: Int) -> Int {
+  if side == :sulker { par - 1 - spare_moves_at(level) } else { par + spare_moves_at(level) }
 }
 
-// The cloud is always exactly where the sulker stood two moves, or four turns, earlier.
-pub proof fn cloud_is_two_moves_behind(game: Game, now: Int) {
-  require 4 <= now < game.history.size
-  claim game.history[now].cloud == game.history[now - 4].sulker
-
-  rules.every_turn_is_fair(game.park(), game.history[now - 4], game.history[now - 3])
-  rules.every_turn_is_fair(game.park(), game.history[now - 3], game.history[now - 2])
-  rules.every_turn_is_fair(game.park(), game.history[now - 2], game.history[now - 1])
-  rules.every_turn_is_fair(game.park(), game.history[now - 1], game.history[now])
+// The sides took turns by the rules, and the computer made a best move on each of its turns.
+spec fn is_played_out(solution: Solution, side: Side, history: [Position]) -> Bool {
+  history.size > 0
+    and every i, position in history {
+      position.fits(solution.park) and (position.turn == side) == (i % 2 == 0)
+    }
+    and every i in 1..history.size {
+      leads_to(solution.park, history[i - 1], history[i])
+        and (i % 2 == 1
+          or solution.turns_left(history[i]) == solution.turns_left(history[i - 1]) - 1)
+    }
 }
 
-// Until he has made two moves, it follows the two steps that he took before the game began.
-pub proof fn cloud_first_follows_the_start(game: Game, now: Int) {
-  require 0 <= now < game.history.size and now < 4
-
-  spec start = game.puzzle.start
-  spec his_moves = if game.side == :sulker { (now + 1) / 2 } else { now / 2 }
-  claim game.history[now].cloud == [start.cloud, start.footprint, start.sulker][his_moves]
-
-  if now >= 1 {
-    rules.every_turn_is_fair(game.park(), game.history[0], game.history[1])
-  }
-
-  if now >= 2 {
-    rules.every_turn_is_fair(game.park(), game.history[1], game.history[2])
-  }
-
-  if now >= 3 {
-    rules.every_turn_is_fair(game.park(), game.history[2], game.history[3])
-  }
-}
-
-// Take the count that was shown after any earlier move. The computer's friends never finish later
-// than it said, and the computer's sulker is never hugged sooner.
-pub proof fn computer_keeps_its_word(game: Game, move: Int) {
-  require 0 <= 2 * move < game.history.size
-
-  spec promised = move + game.moves_from(game.history[2 * move])
-  spec finish = game.moves_made() + game.moves_left()
-  claim if game.side == :sulker { finish <= promised } else { finish >= promised }
-
-  computer_loses_no_turn(game, 2 * move, game.history.size - 1)
-}
-
-proof fn computer_loses_no_turn(game: Game, from: Int, to: Int) {
-  require 0 <= from <= to < game.history.size
-  decreases to
-
-  spec solution = game.puzzle.solution
-  spec promised = from + solution.turns_left(game.history[from])
-  spec finish = to + solution.turns_left(game.history[to])
-  claim if game.side == :sulker { finish <= promised } else { finish >= promised }
-
-  if from < to {
-    computer_loses_no_turn(game, from, to - 1)
-    (before, after) = (game.history[to - 1], game.history[to])
-    solver.no_move_is_better(
-      solution.park,
-      before,
-      solution.turns_left(before),
-      after,
-      solution.turns_left(after),
-    )
-  }
+spec fn has_paid(before: Game, after: Game) -> Bool {
+  after.was_helped
+    and if before.lifelines is some(had) { after.lifelines is some(left) and left + 1 == had }
 }

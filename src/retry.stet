@@ -3,11 +3,6 @@ part of game
 
 pub type RetryRefusal = not_over | no_such_move(last: Int) | already_lost(losing_move: Int)
 
-// The game is over, it had that move, and the slips before that move hadn't yet lost it.
-pub spec fn may_retry(game: Game, number: Int) -> Bool {
-  game.is_over() and 1 <= number <= game.moves_made() and not is_overspent(game, number - 1)
-}
-
 // Returns the number if that move may be retried, and otherwise fails with a RetryRefusal.
 pub fn Game.check_retry(self, wanted: Int?) -> Int {
   claim succeeds == (wanted is some(number) and may_retry(self, number))
@@ -95,24 +90,8 @@ pub fn Game.retry_of(finished: Game, number: Int) -> Game {
   }
 }
 
-// Every retry with a sunset can be won without a lifeline. This is only here for its claims.
-pub fn retry_can_be_won(finished: Game, number: Int) -> Bool {
-  proved require finished.level != :practice
-  claim terminates
-  claim if may_retry(finished, number) { succeeds and result }
-
-  _ = finished.check_retry(number)
-  proof costs_add_up(finished, number - 1)
-  var game = Game.retry_of(finished, number)
-  spec start = game
-  while game.best_move() is some(best) {
-    invariant game.side == start.side and game.level == start.level and game.par() == start.par()
-    invariant game.lifelines == start.lifelines
-    invariant game.moves_made() + game.moves_left() == start.moves_made() + start.moves_left()
-    decreases game.moves_left()
-
-    _ = game.play(best)
-  }
-
-  game.winner() == game.side and game.lifelines == game.level.lifelines
+// The game is over, it had that move, and the slips before that move hadn't yet lost it. This is
+// kept apart from `check_retry`, which it checks.
+pub spec fn may_retry(game: Game, number: Int) -> Bool {
+  game.is_over() and 1 <= number <= game.moves_made() and not is_overspent(game, number - 1)
 }

@@ -35,6 +35,25 @@ pub fn Game.review(self) -> List<Slip>? {
   slips
 }
 
+// Says how many moves worse than the best one a move was. The first has the number 1.
+pub fn Game.cost_of(self, number: Int) -> Int {
+  proved require 1 <= number <= @moves_made()
+
+  at_best = @moves_from(@position_before(number)) - 1
+  (@moves_from(@position_after(number)) - at_best).abs()
+}
+
+fn Game.move_played(self, number: Int) -> Move {
+  proved require 1 <= number <= @moves_made()
+
+  index = @index_before(number)
+  (before, moved) = (@history[index], @history[index + 1])
+  graph.moves_of(@side).first_where(move => before.attempt(@park(), move) == :allowed(moved))
+    else panic("every turn came from a move")
+}
+
+// The terms that the claims use. They're kept apart from the code above, which they check.
+
 // The list has just the slips among that many moves, in order, with the right costs and marks.
 spec fn lists_slips(game: Game, slips: [Slip], moves: Int) -> Bool {
   require 0 <= moves <= game.moves_made()
@@ -73,37 +92,4 @@ spec fn is_overspent(game: Game, moves: Int) -> Bool {
   require 0 <= moves <= game.moves_made()
 
   game.level != :practice and total_cost(game, moves) > spare_moves_at(game.level)
-}
-
-// The player wins exactly when the slips that stand cost no more than the spare moves.
-pub proof fn slips_decide_the_winner(game: Game) {
-  require game.level != :practice, game.is_over()
-  claim game.winner()
-    == if is_overspent(game, game.moves_made()) { game.side.other() } else { game.side }
-
-  costs_add_up(game, game.moves_made())
-}
-
-pub proof fn perfect_means_no_slip_and_no_help(game: Game) {
-  claim game.is_perfect()
-    == (total_cost(game, game.moves_made()) == 0 and not game.was_helped and not game.is_retry)
-
-  costs_add_up(game, game.moves_made())
-}
-
-// Says how many moves worse than the best one a move was. The first has the number 1.
-pub fn Game.cost_of(self, number: Int) -> Int {
-  proved require 1 <= number <= @moves_made()
-
-  at_best = @moves_from(@position_before(number)) - 1
-  (@moves_from(@position_after(number)) - at_best).abs()
-}
-
-fn Game.move_played(self, number: Int) -> Move {
-  proved require 1 <= number <= @moves_made()
-
-  index = @index_before(number)
-  (before, moved) = (@history[index], @history[index + 1])
-  graph.moves_of(@side).first_where(move => before.attempt(@park(), move) == :allowed(moved))
-    else panic("every turn came from a move")
 }
