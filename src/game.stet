@@ -57,9 +57,9 @@ pub fn Game.new(take puzzle: Puzzle, side: Side, level: Level = :practice) -> Ga
   claim result.position() == Position { ..(old puzzle).start, turn: side }
   claim result.moves_left() == result.par()
 
+  // With a par of ten or more, the sun can't have set before the first move.
+  proof chase_outlasts_nine_moves(puzzle, side)
   start = Position { ..puzzle.start, turn: side }
-  spec turns = puzzle.solution.turns_left(start)
-  proof solver.more_time_never_hurts(puzzle.solution.park, min(turns, 18), 18)
   Game { puzzle, side, level, history: [start], lifelines: level.lifelines }
 }
 
@@ -108,8 +108,7 @@ pub fn Game.par(self) -> Int {
   claim not hug_within(@park(), start, 2 * (result - 1))
   claim result >= 10
 
-  spec turns = 2 * @moves_from(start)
-  proof solver.more_time_never_hurts(@park(), min(turns, 18), 18)
+  proof chase_outlasts_nine_moves(@puzzle, @side)
   @moves_from(@history[0])
 }
 
@@ -241,20 +240,7 @@ pub fn Game.play(edit self, move: Move) -> Move? {
     :refused(reason) => fail PlayRefusal.chase(reason)
   }
 
-  proof rules.every_turn_is_fair(solution.park, before, moved)
-  proof solver.no_move_is_better(
-    solution.park,
-    before,
-    solution.turns_left(before),
-    moved,
-    solution.turns_left(moved),
-  )
-  proof solver.count_is_unique(
-    solution.park,
-    moved,
-    solution.turns_left(moved),
-    solution.turns_left(before) - 1,
-  )
+  proof count_after_a_turn(solution, before, moved)
   @has_hint = false
   if moved.is_hug() {
     @history.push(moved)
@@ -263,13 +249,7 @@ pub fn Game.play(edit self, move: Move) -> Move? {
 
   reply = solution.best_move(moved)
   :allowed(answered) = moved.attempt(solution.park, reply) else panic("a best move is allowed")
-  proof rules.every_turn_is_fair(solution.park, moved, answered)
-  proof solver.count_is_unique(
-    solution.park,
-    answered,
-    solution.turns_left(answered),
-    solution.turns_left(moved) - 1,
-  )
+  proof count_after_a_turn(solution, moved, answered)
   @history.extend([moved, answered])
   reply
 }

@@ -55,6 +55,7 @@ pub proof fn slips_decide_the_winner(game: Game) {
   costs_add_up(game, game.moves_made())
 }
 
+// A game is perfect exactly when it had no slip, hint or undo, and wasn't a retry.
 pub proof fn perfect_means_no_slip_and_no_help(game: Game) {
   claim game.is_perfect()
     == (total_cost(game, game.moves_made()) == 0 and not game.was_helped and not game.is_retry)
@@ -69,13 +70,7 @@ pub fn can_be_won(take puzzle: Puzzle, side: Side, level: Level) -> Bool {
   claim succeeds and result
 
   var game = Game(puzzle, side, level)
-  while game.best_move() is some(best) {
-    invariant game.side == side and game.level == level and game.is_perfect()
-    decreases game.moves_left()
-
-    _ = game.play(best)
-  }
-
+  play_best_to_the_end(edit game)
   game.winner() == side and game.lifelines == level.lifelines
 }
 
@@ -88,22 +83,35 @@ pub fn retry_can_be_won(finished: Game, number: Int) -> Bool {
   _ = finished.check_retry(number)
   proof costs_add_up(finished, number - 1)
   var game = Game.retry_of(finished, number)
-  spec start = game
+  play_best_to_the_end(edit game)
+  game.winner() == game.side and game.lifelines == game.level.lifelines
+}
+
+// The rest are the lemmas and their helpers.
+
+// A player who makes only best moves neither hastens nor delays the hug, and spends no lifeline.
+fn play_best_to_the_end(edit game: Game) {
+  spec start = old game
+  claim terminates
+  claim succeeds and game.is_over() and is_on_course(start, game)
+
   while game.best_move() is some(best) {
-    invariant game.side == start.side and game.level == start.level and game.par() == start.par()
-    invariant game.lifelines == start.lifelines
-    invariant game.moves_made() + game.moves_left() == start.moves_made() + start.moves_left()
+    invariant is_on_course(start, game)
     decreases game.moves_left()
 
     _ = game.play(best)
   }
-
-  game.winner() == game.side and game.lifelines == game.level.lifelines
 }
 
-// Lemmas.
+spec fn is_on_course(start: Game, now: Game) -> Bool {
+  now.side == start.side
+    and now.level == start.level
+    and now.par() == start.par()
+    and now.lifelines == start.lifelines
+    and now.moves_made() + now.moves_left() == start.moves_made() + start.moves_left()
+}
 
-// At worst for the computer, both sides play their best, and the hug comes just when it was due.
+// From any turn to a later one, the time of the hug only ever shifts in the computer's favor.
 proof fn computer_loses_no_turn(game: Game, from: Int, to: Int) {
   require 0 <= from <= to < game.history.size
   decreases to
@@ -148,4 +156,33 @@ proof fn total_cost_never_falls(game: Game, earlier: Int, later: Int) {
   claim total_cost(game, earlier) <= total_cost(game, later)
 
   if earlier < later { total_cost_never_falls(game, earlier, later - 1) }
+}
+
+// A Puzzle claims that the hug can't be forced in nine moves, whoever goes first. A move is two
+// turns, so the exact count from its start is more than 18 turns, and par is at least ten.
+proof fn chase_outlasts_nine_moves(puzzle: Puzzle, side: Side) {
+  spec nine_moves = 2 * 9
+  spec turns = puzzle.solution.turns_left(Position { ..puzzle.start, turn: side })
+  claim turns > nine_moves
+
+  solver.more_time_never_hurts(puzzle.solution.park, min(turns, nine_moves), nine_moves)
+}
+
+// What one turn does to the count. No move beats the best one, which takes exactly one turn off it.
+proof fn count_after_a_turn(solution: Solution, before: Position, after: Position) {
+  require before.fits(solution.park), leads_to(solution.park, before, after)
+
+  spec at_best = solution.turns_left(before) - 1
+  claim after.fits(solution.park) and after.turn != before.turn
+  claim if before.turn == :sulker {
+    solution.turns_left(after) <= at_best
+  } else {
+    solution.turns_left(after) >= at_best
+  }
+
+  claim if solver.hug_takes(solution.park, after, at_best) { solution.turns_left(after) == at_best }
+
+  rules.every_turn_is_fair(solution.park, before, after)
+  solver.no_move_is_better(solution.park, before, at_best + 1, after, solution.turns_left(after))
+  solver.count_is_unique(solution.park, after, solution.turns_left(after), at_best)
 }
