@@ -111,7 +111,7 @@ The game never crashes, whatever you type, unless it runs out of memory or can't
 ## What's only tested
 - Reading what you type, handing each command to the right rule, and the exit codes. That includes which park, side and level a new game gets, unless it's a retry. Every shortening of a direction's name is tried, and is either that step or no command.
 - Drawing the park, and the words and numbers that are printed. Games are checked move by move until every hint and every reply has come up.
-- That a finished game is scored as a win or a loss at its own level, and that parks, hints and replies are the same at every level. test/levels.py checks these, and what's printed at each level and between retries, against a plain model over 35,000 random commands.
+- That a finished game is scored as a win or a loss at its own level, and that parks, hints and replies are the same at every level. test/model.py checks these, and what's printed at each level and between retries, against a plain model over 35,000 random commands.
 - That the search for a good park ends, and that a park's number always gives the same park. test/parks.py checks 32 numbers. slow/all_parks.sh checks all those below 10,000, and has to be run by hand after a change to how parks or starts are chosen. A search takes about a quarter of a second on average.
 
 The solver's counts are also compared with a separate, plain version of the game.
