@@ -1,14 +1,28 @@
 # Leave Me and My Cloud
 
-A sulker wants to be left alone in a park. His friends Abe and Bea want to deliver a hug. His raincloud follows his route two moves late, and they won't walk under it. You play either side, a line at a time, against a computer that has solved the park by working backward from every hug.
+This is a small pursuit game for the terminal, in which you try to outthink a computer that never makes a mistake.
 
-    stet build
-    tmp/main                            # sulk in a random park
-    tmp/main --park 6                   # sulk in the park below
+A sulker wants to be left alone in a park. His friends Abe and Bea want to deliver a hug. His raincloud follows his route two moves late, and they won't walk under it, so doubling back can shield him or trap him. You play either side, by typing a line at a time. The computer has solved the park by working backward from every hug, so it can give you hints, count the moves to the finish and show you where you slipped.
+
+## Building and starting it
+The game is written in Stet. Run `stet build` in this folder to build it as tmp/main, and then start it in any of these ways.
+
+    tmp/main                            # sulk in a random park, for practice
+    tmp/main --park 6                   # sulk in park 6
     tmp/main --park 6 --side friends    # deliver the hug there
     tmp/main --level medium             # play to win, against the sunset
 
+## A first game
+Here the sulker has to stay out of reach for 11 moves, until the sun sets. After the command, you type `e`, `w`, `s` and `quit`, and the game prints all the rest. The first move is good, the second is a small slip, and the third walks straight into Abe.
+
 ```text
+$ tmp/main --park 6 --level medium
+Leave Me and My Cloud, park 6. Type help for the rules.
+You're the sulker. Keep moving, and put off the hug for as long as you can.
+The friends won't walk under your cloud, which trails two moves behind you.
+The level is medium.
+To change the level, type level and one of: practice, easy, medium, hard.
+
 +---------------------+
 |###(~) : ### .  . ###|   S   the sulker
 | . ### S  .  .  .  . |  A B  Abe and Bea
@@ -16,16 +30,63 @@ A sulker wants to be left alone in a park. His friends Abe and Bea want to deliv
 | .  B  .  .  . ### . |   :   where it goes next
 |### .  .  . ### .  . |  ###  a tree
 +---------------------+
-"A hug within 14 moves, we promise!"
+You can last until sunset.
+11 moves until sunset, and 2 lifelines left.
 Move 1, par 14. Which way? (n, e, s, w)
+e
+Abe bounds east.
+
++---------------------+
+|### . (~)### .  . ###|   S   the sulker
+| . ### :  S  .  .  . |  A B  Abe and Bea
+| .  A  .  .  .  .  . |  (~)  the cloud
+| .  B  .  .  . ### . |   :   where it goes next
+|### .  .  . ### .  . |  ###  a tree
++---------------------+
+You can last until sunset.
+10 moves until sunset, and 2 lifelines left.
+Move 2, par 14. Which way? (n, e, s, w)
+w
+That cost you 1 move.
+Abe bounds east.
+
++---------------------+
+|### .  . ### .  . ###|   S   the sulker
+| . ###(S) :  .  .  . |  A B  Abe and Bea
+| .  .  A  .  .  .  . |  (~)  the cloud
+| .  B  .  .  . ### . |   :   where it goes next
+|### .  .  . ### .  . |  ###  a tree
++---------------------+
+You can last until sunset.
+9 moves until sunset, and 2 lifelines left.
+Move 3, par 14. Which way? (n, e, s, w)
+s
+That cost you 10 moves.
+
++---------------------+
+|### .  . ### .  . ###|   S   the sulker
+| . ### : (~) .  .  . |  A B  Abe and Bea
+| .  .  @  .  .  .  . |  (~)  the cloud
+| .  B  .  .  . ### . |   :   where it goes next
+|### .  .  . ### .  . |  ###  a tree
++---------------------+
+HUG! The sulker walks straight into Abe's arms.
+That took 3 moves, and par is 14. You had more sulk left in you.
+You lose.
+What now? (review, retry, score, again, swap, next, quit)
+quit
 ```
+
+To win instead, type `e` four times, and then `s`, `n`, `s`, `n`, `s`, `n` and `w`, each on its own line.
 
 ## How to play
 - You go first. On his turn the sulker has to take one step. On theirs, one friend steps or both wait.
+- Nobody can walk through a tree or the fence, and the two friends can't share a square.
+- The cloud, `(~)`, is where the sulker stood two moves earlier, and a friend can't step under it. The `:` shows where it goes next.
 - A friend can stand where the cloud goes next, and then hides the `:`.
 - If he doubles back, he's under his cloud, `(S)`. That shelters him only if no friend is on that square. Even then they can close his ways out, and he still has to step.
 - It's a hug, `@`, when he and a friend share a square. Stepping onto a friend is a hug, even under the cloud, `(@)`.
-- Par is how many moves the chase lasts if nobody slips. After each move you see how many are left, and what a slip cost you.
+- A slip is a move that's worse than the best one. Par is how many moves the chase lasts if nobody slips. After each move you see how many are left, and what a slip cost you.
 - A sulk or a hug is perfect if it had no slip, hint or undo, and wasn't a retry.
 
 | Type | To |
@@ -68,7 +129,7 @@ Once a game is over, at any level, `retry N` starts a new game just before its m
 - Every game with a sunset can be won without a lifeline. So if you lost, you can retry the slip that `review` marks, or any earlier move, but a later one is refused. `review` still lists the later slips.
 
 ## What's proved
-These rules are proved for every park and every way of playing. Reading your command, handing it to the right rule and printing the answer are only tested.
+Stet's prover has checked the rules in this section for every park and every way of playing. They're about the game's own state. How your typing reaches it, and how it's shown to you, belong to the next section.
 
 **Moving**
 - The cloud is exactly where the sulker stood two moves earlier. At first it follows two steps that he took before the game began.
@@ -90,11 +151,11 @@ These rules are proved for every park and every way of playing. Reading your com
 - A game starts with its level's lifelines, and none ever comes back. Each undo that takes back a move spends one, and so does each hint that isn't a repeat. With none left they're refused, and change nothing.
 - A game is perfect exactly when it had no slip, hint or undo, and wasn't a retry.
 - A game has a review exactly when it's over. It lists the slips that you haven't undone, in order, each with the move played, its cost and the hint. It marks just the slip that lost the game, if any did.
-- Starting a new game leaves the score as it was, apart from one loss at the old level if you left a scored game after moving or spending a lifeline. Scoring a finished game is only tested.
+- Starting a new game leaves the score as it was, apart from one loss at the old level if you left a scored game after moving or spending a lifeline.
 
 **Retrying**
 - Every retry keeps a finished game behind it, and an ordinary game keeps none. `retry` speaks of that game while the retry is unfinished, and otherwise of the current one.
-- No `retry`, accepted or refused, changes which game the next one speaks of, or anything in that game. That moves, hints and undos leave the kept game alone, and that `review` picks the same game, are only tested.
+- No `retry`, accepted or refused, changes which game the next one speaks of, or anything in that game. Moves, hints and undos leave the kept game alone too.
 - A retry is accepted exactly when that game is over, it had that move, and the slips before that move hadn't lost it. A refused one changes nothing, and its reason is true: a move that it names as having lost the game did so, and is the last that can be retried.
 - A retry goes on from exactly the position before that move, cloud and all. It keeps the earlier moves, the park, your side, the level, par and sunset, and its lifelines are refilled.
 - Starting, playing or leaving a retry never changes the score. The other ways to start a game give an ordinary one, from move 1.
@@ -102,16 +163,20 @@ These rules are proved for every park and every way of playing. Reading your com
 **Parks**
 - Both sides start on the same squares. The friends are at least three steps from the sulker, he isn't under his cloud, and everyone has grass on at least three sides.
 - Par is the exact count at the start, and is at least 10.
-- Each park is checked against those two rules as it's made, and one that fails is replaced. That a good park is ever found is only tested.
+- Those two rules hold because each park is checked against them as it's made, and one that fails is replaced.
 - The solver always finishes, and gives up on a park only if it has a position from which the hug can't be forced.
 - A random park's number is below 10,000.
 
 The game never crashes, whatever you type, unless it runs out of memory or can't print.
 
 ## What's only tested
-- Reading what you type, handing each command to the right rule, and the exit codes. That includes which park, side and level a new game gets, unless it's a retry. Every shortening of a direction's name is tried, and is either that step or no command.
-- Drawing the park, and the words and numbers that are printed. Games are checked move by move until every hint and every reply has come up.
-- That a finished game is scored as a win or a loss at its own level, and that parks, hints and replies are the same at every level. test/model.py checks these, and what's printed at each level and between retries, against a plain model over 35,000 random commands.
-- That the search for a good park ends, and that a park's number always gives the same park. test/parks.py checks 32 numbers. slow/all_parks.sh checks all those below 10,000, and has to be run by hand after a change to how parks or starts are chosen. A search takes about a quarter of a second on average.
+The rest of the program has tests, but no proof. The tests in src/end_to_end/ type commands into the whole game, and have a file for each part of the rules.
 
-The solver's counts are also compared with a separate, plain version of the game.
+- **Commands.** Tests check how a line is read, that each command is handed to the right rule, and the exit codes. That includes which park, side and level a new game gets, unless it's a retry, and which game `review` speaks of during a retry. Every shortening of a direction's name is tried, and is either that step or no command.
+- **What's printed.** Tests check the drawing of the park, and the words and numbers around it. Games are checked move by move until every hint and every reply has come up, and the first game above is played just as it's shown.
+- **Levels and the score.** Tests check that a finished game is scored as a win or a loss at its own level, and that parks, hints and replies are the same at every level. The script test/model.py compares these, and what's printed at each level and between retries, with a plain model of the rules over 35,000 random commands.
+- **Finding a park.** Tests check that the search for a good park ends, and that a park's number always gives the same park. A search takes about a quarter of a second on average. The script test/parks.py checks 32 numbers. The script slow/all_parks.sh checks all those below 10,000, and has to be run by hand after a change to how parks or starts are chosen.
+
+As a second check on the proofs, the solver's counts are also compared with a separate, plain version of the game.
+
+To check all of this yourself, run `stet prove --thorough` and then `stet test --thorough --scripts`.

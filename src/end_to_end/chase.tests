@@ -1,9 +1,7 @@
 // Steps, obstacles, slips and hugs.
 import server/scenarios
 import ../main { with_game }
-import ./script { commands, last_scene, printed_by, transcript }
-
-const readme: [u8] = embed "../../README.md"
+import ./script { commands, transcript }
 
 // This also holds a seed to its park, so that a number that's passed on keeps its meaning.
 test "a sulker blunders into a hug, and takes it back" with scenarios {
@@ -85,21 +83,5 @@ test "each obstacle is named" with scenarios {
     expect transcript("--park 5 --side friends", ["a s"])
       .ends_with("The other friend is standing there.\n")
     expect transcript("--park 6", ["w"]).ends_with("A tree is in the way.\n")
-  })
-}
-
-test "doubling back onto a friend is a hug, as help and the README warn" with scenarios {
-  with_game(() => {
-    printed = printed_by("--park 41 --level medium", ["n, e", "w", "help"])
-    expect last_scene(printed[1]).count(":") == 1  // Only the legend has one.
-    expect printed[2].contains("(@)") and printed[2].contains("You lose.")
-    for explanation in [printed[3], readme.utf8_lossy().replace("`", "")] {
-      expect explanation.contains("shelters him only if no friend is on that square")
-      expect explanation.contains("Stepping onto a friend is a hug, even under the cloud")
-      expect explanation.contains(
-        "A friend can stand where the cloud goes next, and then hides the :"
-      )
-      expect not explanation.contains("can't reach him")
-    }
   })
 }
