@@ -96,6 +96,7 @@ fn play_best_to_the_end(edit game: Game) {
   claim succeeds and game.is_over() and is_on_course(start, game)
 
   while game.best_move() is some(best) {
+    // A best move takes exactly one move off the count.
     invariant is_on_course(start, game)
     decreases game.moves_left()
 
@@ -182,7 +183,6 @@ proof fn count_after_a_turn(solution: Solution, before: Position, after: Positio
 
   claim if solver.hug_takes(solution.park, after, at_best) { solution.turns_left(after) == at_best }
 
-  rules.every_turn_is_fair(solution.park, before, after)
   solver.no_move_is_better(solution.park, before, at_best + 1, after, solution.turns_left(after))
   solver.count_is_unique(solution.park, after, solution.turns_left(after), at_best)
 }
